@@ -1,0 +1,19 @@
+# Notes
+
+## Open questions
+- The spec has one cousin "always resting", and also has them take turns. While two cousins change
+  places, the cushions are empty for a few seconds. The cousin who has no hand on the sofa counts as
+  resting, and one lets go in the very frame in which the other takes hold.
+- The spec doesn't say how big the helper is. It's taken to be small enough to stand right under its
+  corner, so "the gap" is that corner and the space from there down to the stairs.
+
+## What must always hold
+1. The helper is never seen. In every frame, the pillar, a curtain or the blanket hides the gap.
+2. One cousin is always resting, and all four corners are always held.
+3. Everybody gets an equal rest, and thanks the gap for it.
+4. The sofa is solid. It keeps its shape, and never goes through a wall, the pillar, the stairs or
+   anything on them.
+5. Whoever is carrying has both hands on the sofa and a foot on a tread, and a planted foot doesn't
+   slide.
+6. Nobody can see where the loop joins.
+7. A seed always makes the same film, and another seed makes another.
