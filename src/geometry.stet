@@ -1,0 +1,52 @@
+// Points on the paper and in the tower, and the arithmetic that the rest of the program shares.
+import vectors
+
+// A place on the paper, in pixels, with y running down.
+pub type Point = vectors.Vec2<F64>
+
+pub fn point(x: F64, y: F64) -> Point { vectors.vec2(x, y) }
+
+// Angles are in degrees throughout.
+pub fn sin(degrees: F64) -> F64 { degrees.to_radians().sin() }
+pub fn cos(degrees: F64) -> F64 { degrees.to_radians().cos() }
+
+pub fn heading(degrees: F64) -> Point { point(cos(degrees), sin(degrees)) }
+
+pub fn whole(x: F64) -> Int { x.floor().to_int() else panic("a coordinate isn't finite") }
+pub fn nearest(x: F64) -> Int { whole(x + 0.5) }
+
+// Part of an ellipse, clockwise from the angle `from` to `to`, where 0 is to the right.
+pub fn arc(center: Point, wide: F64, tall: F64, from: F64, to: F64) -> List<Point> {
+  pieces = 2 + whole((to - from).abs() / 360.0 * (4.0 + (wide + tall).sqrt() * 1.3))
+  List.filled_by(pieces + 1, i => {
+    angle = from + (to - from) * F64(i) / F64(pieces)
+    center + point(wide * cos(angle), tall * sin(angle))
+  })
+}
+
+pub fn oval(center: Point, wide: F64, tall: F64) -> List<Point> {
+  var points = arc(center, wide, tall, -70.0, 290.0)
+  _ = points.pop()
+  points
+}
+
+pub fn rectangle(left: F64, top: F64, right: F64, bottom: F64) -> List<Point> {
+  [point(left, top), point(right, top), point(right, bottom), point(left, bottom)]
+}
+
+// Whether the point is inside the polygon, by the even-odd rule.
+pub fn encloses(polygon: [Point], at: Point) -> Bool {
+  var inside = false
+  for i, a in polygon {
+    b = polygon[(i + 1) % polygon.size]
+    if (a.y > at.y) != (b.y > at.y) and at.x < a.x + (b.x - a.x) * (at.y - a.y) / (b.y - a.y) {
+      inside = not inside
+    }
+  }
+
+  inside
+}
+
+expect encloses(oval(point(5.0, 5.0), 4.0, 2.0), point(8.0, 5.0))
+expect not encloses(oval(point(5.0, 5.0), 4.0, 2.0), point(5.0, 8.0))
+expect nearest(-1.4) == -1 and whole(-1.4) == -2
