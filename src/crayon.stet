@@ -10,10 +10,10 @@ pub data Mark { ink: Ink, points: List<Point> }
 
 // How hard the crayon is pressed when coloring in. Sizes are in pixels.
 pub table Pressure | width: Int | spacing: F64 | opacity: Percent | smudge: Percent | stray: F64 {
-  fine             | 4          | 3.6          | 80               | 55              | 1.6
-  hard             | 7          | 6.0          | 82               | 42              | 4.5
-  easy             | 8          | 8.5          | 58               | 22              | 6.0
-  faint            | 13         | 15.0         | 26               | 6               | 16.0
+  fine             | 4          | 4.2          | 80               | 55              | 1.6
+  hard             | 6          | 6.4          | 85               | 45              | 5.0
+  easy             | 6          | 8.0          | 58               | 24              | 7.0
+  faint            | 7          | 14.0         | 22               | 6               | 20.0
 }
 
 // Marks in the order that they were made, and the unsteady hand that makes them.

@@ -1,27 +1,125 @@
 // Puts a seed's whole film together.
+import random
 import ./colors
 import ./crayon { Mark, Sheet }
-import ./flipbook { Flipbook, Frame }
-import ./geometry { point }
+import ./flipbook { Backdrop, Flipbook, Frame }
+import ./geometry { point, rectangle }
+import ./house { House }
 import ./letters
+import ./scenery
 import ./svg
+import ./tower
 
 pub const frames = 960
 
-fn captions(seed: Int, tracing: Int) -> List<Mark> {
-  var sheet = Sheet(seed, tracing)
-  letters.write(edit sheet, "WHO HAS THE OTHER CORNER", point(450.0, 40.0), 38.0, colors.red, 6)
+// Everything that a seed decides.
+pub data Film { seed: Int, home: House }
+
+pub fn Film.new(seed: Int) -> Film {
+  var rng = random.new(seed)
+  Film { seed, home: house.choose(edit rng) }
+}
+
+fn bearing_in(frame: Int) -> F64 { F64(frame) * 1.5 }
+
+fn Film.drawn(self, number: Int, draw: fn(edit Sheet)) -> List<Mark> {
+  var sheet = Sheet(@seed, number)
+  draw(edit sheet)
   sheet.marks
 }
 
-pub fn still(seed: Int, frame: Int) -> Text {
-  svg.still([], Frame { scroll: 0, cels: [] }, captions(seed, flipbook.tracing_in(frame)), frame)
+// The first frame in which a tread is colored in, or none if it never is. The near flight would
+// hide the cousins while they're behind it, so it's only a sketch until they're about to step on
+// it.
+fn colored_from(tread: Int) -> Int? {
+  middle = tower.tread_middle(tread)
+  if 6 <= tread.floor_mod(tower.treads_per_storey) < 16 { return 0 }
+  for frame in 0..frames {
+    if middle < bearing_in(frame) + 85.0 { return frame }
+  }
+
+  none
 }
 
-pub fn animation(seed: Int) -> Text {
+// The scenery of any storey. It's drawn where its twin among the first four stands, and then moved,
+// so that the two match to the pixel when the loop joins.
+fn Film.storey(self, storey: Int, tracing: Int) -> List<Backdrop> {
+  twin = storey.floor_mod(tower.storeys)
+  number = -1000 * (1 + twin * flipbook.tracings + tracing)
+  var backdrops: List<Backdrop> = [
+    Backdrop {
+      layer: tower.wall_layer,
+      tracing,
+      marks: @drawn(number, (edit sheet) => {
+        scenery.draw_wall(edit sheet, @home, twin)
+        scenery.draw_window(edit sheet, @home, twin)
+      }),
+    },
+    Backdrop {
+      layer: tower.pillar_layer,
+      tracing,
+      marks: @drawn(number + 1, (edit sheet) => scenery.draw_pillar(edit sheet, @home, twin)),
+    },
+  ]
+  for place in 0..tower.treads_per_storey {
+    tread = twin * tower.treads_per_storey + place
+    layer = tower.tread_layer(tread)
+    sketch =
+      @drawn(number + 100 + place, (edit sheet) => scenery.sketch_tread(edit sheet, @home, tread))
+    backdrops.push(Backdrop { layer, tracing, marks: sketch })
+    first_frame = colored_from(storey * tower.treads_per_storey + place) else continue
+    marks =
+      @drawn(number + 200 + place, (edit sheet) => scenery.draw_tread(edit sheet, @home, tread))
+    backdrops.push(Backdrop { layer, tracing, first_frame, marks })
+  }
+
+  for edit backdrop in backdrops {
+    for edit mark in backdrop.marks {
+      for edit at in mark.points { at.y -= F64((storey - twin) * tower.storey_pixels) }
+    }
+  }
+
+  backdrops
+}
+
+// All the scenery that comes into view between two scrolls.
+fn Film.backdrops(self, least_scroll: Int, most_scroll: Int) -> List<Backdrop> {
+  var backdrops = List<Backdrop>()
+  for tracing in 0..flipbook.tracings {
+    for storey in -2..=tower.storeys + 1 { backdrops.append(@storey(storey, tracing)) }
+  }
+
+  backdrops.retain(backdrop => flipbook.is_in_view(backdrop.marks, least_scroll, most_scroll))
+  backdrops
+}
+
+fn Film.frame(self, number: Int) -> Frame {
+  Frame { scroll: tower.scroll_to(bearing_in(number)), cels: [] }
+}
+
+fn Film.captions(self, tracing: Int) -> List<Mark> {
+  @drawn(-1 - tracing, (edit sheet) => {
+    sheet.cover(rectangle(-9.0, -9.0, 909.0, 78.0), colors.paper)
+    letters.write(edit sheet, "WHO HAS THE OTHER CORNER", point(450.0, 40.0), 38.0, colors.red, 6)
+  })
+}
+
+pub fn Film.still(self, number: Int) -> Text {
+  require 0 <= number < frames
+
+  frame = @frame(number)
+  svg.still(
+    @backdrops(frame.scroll, frame.scroll),
+    frame,
+    @captions(flipbook.tracing_in(number)),
+    number,
+  )
+}
+
+pub fn Film.animation(self) -> Text {
   svg.animation(Flipbook {
-    backdrops: [],
-    frames: List.filled(frames, Frame { scroll: 0, cels: [] }),
-    captions: List.filled_by(flipbook.tracings, tracing => captions(seed, tracing)),
+    backdrops: @backdrops(@frame(0).scroll, @frame(frames).scroll),
+    frames: List.filled_by(frames, number => @frame(number)),
+    captions: List.filled_by(flipbook.tracings, tracing => @captions(tracing)),
   })
 }

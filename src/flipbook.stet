@@ -44,3 +44,11 @@ pub fn flatten(backdrops: [Backdrop], cels: [Cel], frame: Int) -> List<Cel> {
   shown.sort_by(cel => cel.layer)
   shown
 }
+
+// Whether any of the marks is on the page, or close to it, at some scroll from `least` to `most`.
+pub fn is_in_view(marks: [Mark], least: Int, most: Int) -> Bool {
+  margin = 30
+  marks.any(
+    mark => mark.points.any(at => F64(-most - margin) < at.y < F64(height - least + margin))
+  )
+}

@@ -50,3 +50,21 @@ pub fn encloses(polygon: [Point], at: Point) -> Bool {
 expect encloses(oval(point(5.0, 5.0), 4.0, 2.0), point(8.0, 5.0))
 expect not encloses(oval(point(5.0, 5.0), 4.0, 2.0), point(5.0, 8.0))
 expect nearest(-1.4) == -1 and whole(-1.4) == -2
+
+// A place in the tower, in metres from the foot of the pillar. x runs to the right, y toward the
+// viewer and z up.
+pub type Spot = vectors.Vec3<F64>
+
+pub fn spot(x: F64, y: F64, z: F64) -> Spot { vectors.vec3(x, y, z) }
+pub fn up(height: F64) -> Spot { spot(0.0, 0.0, height) }
+
+// The horizontal part of a direction, with a length of 1.
+pub fn level(direction: Spot) -> Spot { spot(direction.x, direction.y, 0.0).normalize_or_zero() }
+
+// Goes gently from 0 to 1 as x goes from `from` to `to`, which may be the smaller of the two.
+pub fn ease(from: F64, to: F64, x: F64) -> F64 {
+  share = ((x - from) / (to - from)).clamp(0.0, 1.0)
+  share * share * (3.0 - 2.0 * share)
+}
+
+expect ease(2.0, 4.0, 1.0) == 0.0 and ease(2.0, 4.0, 3.0) == 0.5 and ease(4.0, 2.0, 1.0) == 1.0

@@ -1,7 +1,7 @@
 // other-corner [--seed N] [--frame N] [--out FILE]
 import cli
 import io
-import ./film
+import ./film { Film }
 
 type FrameNumber = Int where 0 <= it
 
@@ -19,8 +19,8 @@ Options is cli.Cli {
 fn main() -> u8 {
   options = cli.read<Options>("other-corner") catch e { return cli.report(e) }
   picture = match options.frame {
-    some(frame) => film.still(options.seed, frame % film.frames)
-    none => film.animation(options.seed)
+    some(frame) => Film(options.seed).still(frame % film.frames)
+    none => Film(options.seed).animation()
   }
 
   io.save_or_print(options.out?.path(), add => add(picture)) catch e {
