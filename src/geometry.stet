@@ -68,3 +68,42 @@ pub fn ease(from: F64, to: F64, x: F64) -> F64 {
 }
 
 expect ease(2.0, 4.0, 1.0) == 0.0 and ease(2.0, 4.0, 3.0) == 0.5 and ease(4.0, 2.0, 1.0) == 1.0
+
+// One side of the outline round points that are sorted from one end to the other.
+fn half_hull(sorted: [Point]) -> List<Point> {
+  var side = List<Point>()
+  for at in sorted {
+    while side[..] is [.., before, last] and (last - before).cross(at - before) <= 0.0 {
+      _ = side.pop()
+    }
+
+    side.push(at)
+  }
+
+  _ = side.pop()
+  side
+}
+
+// The smallest convex polygon that holds all the points.
+pub fn hull(points: [Point]) -> List<Point> {
+  sorted = points.sorted_by(at => (at.x, at.y))
+  half_hull(sorted) + half_hull(sorted.reversed())
+}
+
+expect hull(rectangle(0.0, 0.0, 2.0, 2.0) + [point(1.0, 1.0)]) == rectangle(0.0, 0.0, 2.0, 2.0)
+
+// Cuts each corner off a polygon, by up to `most`.
+pub fn blunt(polygon: [Point], most: F64) -> List<Point> {
+  var blunted = List<Point>()
+  for i, at in polygon {
+    for neighbor in [
+      polygon[(i + polygon.size - 1) % polygon.size],
+      polygon[(i + 1) % polygon.size],
+    ] {
+      edge = neighbor - at
+      blunted.push(at + edge.normalize_or_zero() * min(most, edge.length() / 3.0))
+    }
+  }
+
+  blunted
+}

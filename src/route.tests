@@ -1,0 +1,53 @@
+import ./samples { every_route, shell }
+import ./tower
+
+test "the sofa clears the wall, the pillar, the stairs and the flight above, in every frame" {
+  route = each(every_route())
+  for frame in 0..rota.frames {
+    couch = route.sofa(frame)
+    for at in shell(couch) {
+      expect tower.pillar_radius + 0.03 < tower.radius_of(at) < tower.wall_radius - 0.03
+      expect 0.03 < at.z - tower.floor_under(at, couch.bearing).z < tower.storey_height - 0.3
+    }
+  }
+}
+
+test "the sofa keeps its shape" {
+  route = each(every_route())
+  for frame in 0..rota.frames {
+    couch = route.sofa(frame)
+    for (a, b) in [(couch.along, couch.out), (couch.out, couch.top), (couch.top, couch.along)] {
+      expect (a.length() - 1.0).abs() < 1e-9 and a.dot(b).abs() < 1e-9
+    }
+  }
+}
+
+test "the sofa never jumps, and a loop later it's just the same, four storeys up" {
+  route = each(every_route())
+  climb = geometry.up(4.0 * tower.storey_height)
+  for frame in -1..rota.frames {
+    for corner in Corner.all {
+      here = route.sofa(frame).corner(corner)
+      expect (route.sofa(frame + 1).corner(corner) - here).length() < 0.17
+      expect (route.sofa(frame + rota.frames).corner(corner) - climb - here).length() < 1e-9
+    }
+  }
+}
+
+test "the sofa waits while the cousins change places" {
+  route = each(every_route())
+  frame = each(0..4) * rota.shift_frames
+  for beat in rota.stop_beat..rota.shift_frames {
+    expect (route.bearing(frame + beat) - route.bearing(frame + rota.shift_frames)).abs() < 1e-9
+  }
+}
+
+test "a seed chooses only the shifts that the other tests try" (seed: Int) {
+  var rng = random.new(seed)
+  chosen = choose(edit rng)
+  for corner in 0..4 {
+    expect every_route().any(route => route.mishaps[corner] == chosen.mishaps[corner])
+  }
+
+  expect Mishap.all.all(mishap => chosen.mishaps.has(mishap))
+}

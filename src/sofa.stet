@@ -1,0 +1,57 @@
+// The sofa as a solid thing: its measurements, and where it is.
+import ./geometry { Spot, cos, sin, spot, up }
+import ./rota { Corner }
+import ./tower
+
+// In metres, like all that follows. Heights are from the bottom of the frame.
+pub table Length | half: F64 {
+  snug           | 0.76
+  middling       | 0.82
+  long           | 0.88
+}
+
+pub const half_depth = 0.36
+pub const leg_height = 0.1
+pub const frame_height = 0.18
+pub const seat_height = 0.31
+pub const arm_height = 0.52
+pub const back_height = 0.76
+pub const padding = 0.17  // The thickness of the arms and the back.
+
+// How the sofa is being held. `lift` is its height over the stairs. A positive `yaw` swings its
+// uphill end toward the wall, `pitch` raises that end, and `roll` tips the seat toward the wall.
+pub data Hold { bearing: F64, radius: F64, lift: F64, yaw: F64, pitch: F64, roll: F64 }
+
+// `along`, `out` and `top` are the sofa's own axes. It only ever moves by moving them.
+pub data Sofa { length: Length, bearing: F64, origin: Spot, along: Spot, out: Spot, top: Spot }
+
+// Turns two axes in their plane, the first toward the second.
+fn turned(first: Spot, second: Spot, angle: F64) -> (Spot, Spot) {
+  (first * cos(angle) + second * sin(angle), second * cos(angle) - first * sin(angle))
+}
+
+pub fn Sofa.new(length: Length, hold: Hold) -> Sofa {
+  uphill = tower.around(hold.bearing + 90.0, 1.0, 0.0)
+  (ahead, sideways) = turned(uphill, tower.around(hold.bearing, 1.0, 0.0), hold.yaw)
+  (along, upright) = turned(ahead, up(1.0), hold.pitch)
+  (top, out) = turned(upright, sideways, hold.roll)
+  origin = tower.around(hold.bearing, hold.radius, tower.ramp(hold.bearing) + hold.lift)
+  Sofa { length, bearing: hold.bearing, origin, along, out, top }
+}
+
+// Where a part of the sofa is in the tower.
+pub fn Sofa.at(self, along: F64, out: F64, height: F64) -> Spot {
+  @origin + @along * along + @out * out + @top * height
+}
+
+// The reverse of `at`.
+pub fn Sofa.measure(self, place: Spot) -> Spot {
+  offset = place - @origin
+  spot(offset.dot(@along), offset.dot(@out), offset.dot(@top))
+}
+
+pub fn Sofa.corner(self, corner: Corner) -> Spot {
+  @at(corner.along * @length.half, corner.out * half_depth, 0.0)
+}
+
+pub fn faces_viewer(direction: Spot) -> Bool { direction.dot(tower.toward_viewer) > 0.0 }
