@@ -2,25 +2,38 @@
 import random
 import ./colors
 import ./crayon { Mark, Sheet }
-import ./flipbook { Backdrop, Flipbook, Frame }
+import ./flipbook { Backdrop, Cel, Flipbook, Frame }
 import ./geometry { point, rectangle }
 import ./house { House }
 import ./letters
+import ./obstacles { Obstacle }
+import ./rota { frames }
+import ./route { Route }
 import ./scenery
 import ./svg
 import ./tower
-
-pub const frames = 960
+import ./upholstery { Upholstery }
 
 // Everything that a seed decides.
-pub data Film { seed: Int, home: House }
+pub data Film {
+  seed: Int,
+  home: House,
+  route: Route,
+  upholstery: Upholstery,
+  clutter: obstacles.Clutter,
+}
 
 pub fn Film.new(seed: Int) -> Film {
   var rng = random.new(seed)
-  Film { seed, home: house.choose(edit rng) }
+  home = house.choose(edit rng)
+  Film {
+    seed,
+    home,
+    route: route.choose(edit rng),
+    upholstery: upholstery.choose(edit rng, home.carpet),
+    clutter: obstacles.choose(edit rng),
+  }
 }
-
-fn bearing_in(frame: Int) -> F64 { F64(frame) * 1.5 }
 
 fn Film.drawn(self, number: Int, draw: fn(edit Sheet)) -> List<Mark> {
   var sheet = Sheet(@seed, number)
@@ -31,11 +44,11 @@ fn Film.drawn(self, number: Int, draw: fn(edit Sheet)) -> List<Mark> {
 // The first frame in which a tread is colored in, or none if it never is. The near flight would
 // hide the cousins while they're behind it, so it's only a sketch until they're about to step on
 // it.
-fn colored_from(tread: Int) -> Int? {
+fn Film.colored_from(self, tread: Int) -> Int? {
   middle = tower.tread_middle(tread)
   if 6 <= tread.floor_mod(tower.treads_per_storey) < 16 { return 0 }
   for frame in 0..frames {
-    if middle < bearing_in(frame) + 85.0 { return frame }
+    if middle < @route.bearing(frame) + 85.0 { return frame }
   }
 
   none
@@ -67,11 +80,15 @@ fn Film.storey(self, storey: Int, tracing: Int) -> List<Backdrop> {
     sketch =
       @drawn(number + 100 + place, (edit sheet) => scenery.sketch_tread(edit sheet, @home, tread))
     backdrops.push(Backdrop { layer, tracing, marks: sketch })
-    first_frame = colored_from(storey * tower.treads_per_storey + place) else continue
+    first_frame = @colored_from(storey * tower.treads_per_storey + place) else continue
     marks =
       @drawn(number + 200 + place, (edit sheet) => scenery.draw_tread(edit sheet, @home, tread))
     backdrops.push(Backdrop { layer, tracing, first_frame, marks })
   }
+
+  obstacle = Obstacle(@route.mishap(twin), twin)
+  drawing = @drawn(number + 2, (edit sheet) => obstacle.draw(edit sheet, @clutter))
+  backdrops.push(Backdrop { layer: obstacle.layer(), tracing, marks: drawing })
 
   for edit backdrop in backdrops {
     for edit mark in backdrop.marks {
@@ -94,7 +111,10 @@ fn Film.backdrops(self, least_scroll: Int, most_scroll: Int) -> List<Backdrop> {
 }
 
 fn Film.frame(self, number: Int) -> Frame {
-  Frame { scroll: tower.scroll_to(bearing_in(number)), cels: [] }
+  couch = @route.sofa(number)
+  marks = @drawn(number, (edit sheet) => @upholstery.draw(edit sheet, couch, (edit _) => {}))
+  layer = tower.tread_layer(tower.tread_at(couch.bearing))
+  Frame { scroll: tower.scroll_to(couch.bearing), cels: [Cel { layer, marks }] }
 }
 
 fn Film.captions(self, tracing: Int) -> List<Mark> {

@@ -2,6 +2,7 @@
 import cli
 import io
 import ./film { Film }
+import ./rota
 
 type FrameNumber = Int where 0 <= it
 
@@ -19,7 +20,7 @@ Options is cli.Cli {
 fn main() -> u8 {
   options = cli.read<Options>("other-corner") catch e { return cli.report(e) }
   picture = match options.frame {
-    some(frame) => Film(options.seed).still(frame % film.frames)
+    some(frame) => Film(options.seed).still(frame % rota.frames)
     none => Film(options.seed).animation()
   }
 
