@@ -18,9 +18,9 @@ pub fn Obstacle.new(mishap: Mishap, storey: Int) -> Obstacle {
   bearing = F64(storey) * 360.0 + mishap.bearing
   floor = tower.ramp(bearing)
   (radius, far_radius, low, high, girth) = match mishap {
-    :duck => (tower.pillar_radius, tower.wall_radius, 1.66, 1.66, 0.09)
-    :squeeze => (2.39, 2.39, 0.0, 1.75, 0.17)
-    :heave => (0.84, 0.84, 0.0, 0.44, 0.2)
+    :duck => (tower.pillar_radius, tower.wall_radius, 1.64, 1.64, 0.09)
+    :squeeze => (2.41, 2.41, 0.0, 1.75, 0.15)
+    :heave => (0.84, 0.84, 0.0, 0.4, 0.2)
     :slip => (1.7, 2.4, 0.0, 0.0, 0.0)
   }
 

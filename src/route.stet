@@ -127,9 +127,9 @@ fn Route.hold(self, frame: Int) -> Hold {
   var hold = Hold {
     bearing: @bearing(frame),
     radius: 1.3,
-    lift: 0.68 + 0.025 * sin(progress * 24.0) + 0.008 * sin(beat * 60.0),
+    lift: 0.64 + 0.025 * sin(progress * 24.0) + 0.008 * sin(beat * 60.0),
     yaw: 4.0 * sin(progress * 4.0 - 32.0),
-    pitch: 25.0 + 4.0 * sin(progress * 7.0 + 180.0),
+    pitch: 28.0 + 3.0 * sin(progress * 7.0 + 180.0),
     roll: 4.0 * sin(progress * 9.0 - 72.0),
   }
 
@@ -137,18 +137,21 @@ fn Route.hold(self, frame: Int) -> Hold {
   jiggle = sin(beat * 45.0)
   match @mishap(rota.shift_of(frame)) {
     :duck => {
-      hold.lift -= 0.16 * trouble
-      hold.pitch += 4.0 * trouble
+      hold.lift -= 0.14 * trouble
+      hold.pitch += 2.0 * trouble
     }
     :squeeze => {
-      hold.radius -= 0.3 * trouble
-      hold.roll += (23.0 + 3.0 * jiggle) * trouble
+      hold.radius -= 0.32 * trouble
+      hold.roll += (21.0 + 3.0 * jiggle) * trouble
       hold.pitch += 6.0 * trouble
     }
-    :heave => hold.lift += (0.3 + 0.025 * jiggle) * trouble
+    :heave => {
+      hold.lift += (0.24 + 0.02 * jiggle) * trouble
+      hold.pitch += 7.0 * trouble
+    }
     :slip => {
-      hold.pitch += (11.0 + 2.0 * jiggle) * trouble
-      hold.lift -= 0.08 * trouble
+      hold.pitch += (8.0 + 2.0 * jiggle) * trouble
+      hold.lift -= 0.05 * trouble
     }
   }
 

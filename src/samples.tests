@@ -1,4 +1,7 @@
 // What several modules' tests share.
+import random
+import ./family { Cousin }
+import ./gait
 import ./geometry { Spot }
 import ./rota { Rota }
 import ./route { Route }
@@ -30,4 +33,17 @@ pub fn shell(couch: Sofa) -> List<Spot> {
   }
 
   spots
+}
+
+// A cousin's movement depends only on their corner, build and gait, and this has every mix of
+// those.
+pub fn every_cousin() -> List<Cousin> {
+  var rng = random.new(0), cousins = List<Cousin>()
+  for cousin in family.choose(edit rng, 0) {
+    for build in family.Build.all {
+      for walk in gait.Gait.all { cousins.push(Cousin { ..cousin, build, gait: walk }) }
+    }
+  }
+
+  cousins
 }

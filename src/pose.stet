@@ -1,0 +1,110 @@
+// Where each part of a cousin is.
+import ./family { Cousin }
+import ./gait { Foot, Station }
+import ./geometry { Spot, cos, ease, level, sin, spot, up }
+import ./obstacles { Obstacle }
+import ./rota { Corner }
+import ./route { Route }
+import ./sofa { Sofa, half_depth }
+import ./tower
+
+pub type Mood = cheerful | straining | alarmed | polite | asleep
+
+// `spine` and `facing` are directions. Elbows and knees go wherever they have to.
+pub data Pose {
+  hips: Spot,
+  spine: Spot,
+  facing: Spot,
+  hands: [Spot; 2],
+  feet: [Foot; 2],
+  mood: Mood,
+}
+
+pub fn Pose.neck(self, build: family.Build) -> Spot { @hips + @spine * build.torso }
+
+pub fn Pose.head(self, build: family.Build) -> Spot { @neck(build) + @spine * build.head * 0.9 }
+
+// Where a corner's two hands go.
+pub fn grips(couch: Sofa, corner: Corner) -> [Spot; 2] {
+  end = corner.along * couch.length.half
+  height = if corner is :upper_inner { 0.24 } else { 0.04 }
+  if corner.out > 0.0 {
+    [couch.at(end, half_depth, 0.12), couch.at(end - corner.along * 0.16, half_depth, height)]
+  } else {
+    [couch.at(end, -half_depth, height), couch.at(end, 0.2 - half_depth, height)]
+  }
+}
+
+// How far past the end of the sofa each cousin stands, and how far toward the wall. The outer two
+// go beside it, so that they don't hide the others. The lower end overhangs, and needs more room.
+table standing_room(corner: Corner) -> (F64, F64) {
+  :upper_outer => (0.17, 0.29)
+  :upper_inner => (0.3, 0.03)
+  :lower_inner => (0.5, 0.05)
+  :lower_outer => (0.36, 0.265)
+}
+
+fn station(route: Route, corner: Corner, frame: Int) -> Station {
+  couch = route.sofa(frame)
+  ahead = level(couch.along)
+  (past, beside) = standing_room(corner)
+  outward = spot(-ahead.y, ahead.x, 0.0)
+  overhang = max(couch.top.dot(outward) * corner.out, 0.0) * 0.3
+  at = couch.corner(corner)
+    + ahead * corner.along * past
+    + outward * (beside + overhang * corner.out)
+  facing = level(couch.corner(corner) - at)
+  Station { at, bearing: tower.bearing_of(at, couch.bearing), side: spot(facing.y, -facing.x, 0.0) }
+}
+
+// The nearest spot to `place` that's comfortably within reach of `anchor`.
+fn within_reach(place: Spot, anchor: Spot, reach: F64) -> Spot {
+  offset = place - anchor
+  anchor + offset.normalize_or_zero() * min(offset.length(), reach * 0.98)
+}
+
+// How far to duck, from 0 to 1.
+fn ducking(route: Route, frame: Int, place: Spot) -> F64 {
+  shift = rota.shift_of(frame)
+  if route.mishap(shift) != :duck { return 0.0 }
+  beam = Obstacle(:duck, shift)
+  ease(0.8, 0.25, beam.clearance(spot(place.x, place.y, beam.from.z)))
+}
+
+fn carrying_mood(route: Route, frame: Int) -> Mood {
+  if route.trouble(frame) < 0.4 { return :cheerful }
+  if route.mishap(rota.shift_of(frame)) is :slip { :alarmed } else { :straining }
+}
+
+pub fn carrying(route: Route, cousin: Cousin, frame: Int) -> Pose {
+  (build, walk) = (cousin.build, cousin.gait)
+  couch = route.sofa(frame)
+  here = station(route, cousin.corner, frame)
+  feet = walk.feet(frame, other => station(route, cousin.corner, other))
+  hands = grips(couch, cousin.corner)
+  facing = level(couch.corner(cousin.corner) - here.at)
+  floor = tower.ramp(here.bearing)
+
+  pace = min((route.bearing(frame + 1) - route.bearing(frame)).abs(), 1.0)
+  swagger = sin(walk.phase(frame)) * pace
+  duck = ducking(route, frame, here.at)
+  stoop = ease(0.65, 0.25, hands[0].z - floor)
+  stretch = ease(0.75, 1.05, hands[0].z - floor)
+  lean = (walk.lean + (38.0 - walk.lean) * max(duck, stoop * 0.7)) * (1.0 - stretch)
+  spine =
+    (up(cos(lean)) + facing * sin(lean) - here.side * swagger * walk.sway * 3.0).normalize_or_zero()
+
+  // Leaning sticks the bottom out, so that the head stays clear of the sofa. The arms and legs
+  // then pull the hips to where they can all reach.
+  var hips = here.at - facing * sin(lean) * build.torso * 0.8 + here.side * swagger * walk.sway
+  hips.z = floor + build.leg * (walk.tall - 0.3 * duck) + walk.bounce * swagger
+  for _ in 0..8 {
+    for hand in hands {
+      hips = within_reach(hips, hand - spine * build.torso, build.arm)
+    }
+
+    for foot in feet { hips = within_reach(hips, foot.at, build.leg) }
+  }
+
+  Pose { hips, spine, facing, hands, feet, mood: carrying_mood(route, frame) }
+}
