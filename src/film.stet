@@ -2,35 +2,36 @@
 import random
 import ./colors
 import ./crayon { Mark, Sheet }
-import ./flipbook { Backdrop, Cel, Flipbook, Frame }
+import ./family
+import ./flipbook { Backdrop, Flipbook, Frame }
 import ./geometry { point, rectangle }
 import ./house { House }
 import ./letters
 import ./obstacles { Obstacle }
+import ./party { Party }
 import ./rota { frames }
-import ./route { Route }
+import ./route
 import ./scenery
 import ./svg
 import ./tower
-import ./upholstery { Upholstery }
+import ./upholstery
 
 // Everything that a seed decides.
-pub data Film {
-  seed: Int,
-  home: House,
-  route: Route,
-  upholstery: Upholstery,
-  clutter: obstacles.Clutter,
-}
+pub data Film { seed: Int, home: House, party: Party, clutter: obstacles.Clutter }
 
 pub fn Film.new(seed: Int) -> Film {
   var rng = random.new(seed)
   home = house.choose(edit rng)
+  way_up = route.choose(edit rng)
+  cloth = upholstery.choose(edit rng, home.carpet)
   Film {
     seed,
     home,
-    route: route.choose(edit rng),
-    upholstery: upholstery.choose(edit rng, home.carpet),
+    party: Party {
+      route: way_up,
+      upholstery: cloth,
+      cousins: family.choose(edit rng, cloth.color),
+    },
     clutter: obstacles.choose(edit rng),
   }
 }
@@ -48,7 +49,7 @@ fn Film.colored_from(self, tread: Int) -> Int? {
   middle = tower.tread_middle(tread)
   if 6 <= tread.floor_mod(tower.treads_per_storey) < 16 { return 0 }
   for frame in 0..frames {
-    if middle < @route.bearing(frame) + 85.0 { return frame }
+    if middle < @party.route.bearing(frame) + 85.0 { return frame }
   }
 
   none
@@ -86,7 +87,7 @@ fn Film.storey(self, storey: Int, tracing: Int) -> List<Backdrop> {
     backdrops.push(Backdrop { layer, tracing, first_frame, marks })
   }
 
-  obstacle = Obstacle(@route.mishap(twin), twin)
+  obstacle = Obstacle(@party.route.mishap(twin), twin)
   drawing = @drawn(number + 2, (edit sheet) => obstacle.draw(edit sheet, @clutter))
   backdrops.push(Backdrop { layer: obstacle.layer(), tracing, marks: drawing })
 
@@ -111,10 +112,10 @@ fn Film.backdrops(self, least_scroll: Int, most_scroll: Int) -> List<Backdrop> {
 }
 
 fn Film.frame(self, number: Int) -> Frame {
-  couch = @route.sofa(number)
-  marks = @drawn(number, (edit sheet) => @upholstery.draw(edit sheet, couch, (edit _) => {}))
-  layer = tower.tread_layer(tower.tread_at(couch.bearing))
-  Frame { scroll: tower.scroll_to(couch.bearing), cels: [Cel { layer, marks }] }
+  Frame {
+    scroll: tower.scroll_to(@party.route.bearing(number)),
+    cels: @party.cels(number, part => Sheet(@seed, number * 100 + part)),
+  }
 }
 
 fn Film.captions(self, tracing: Int) -> List<Mark> {

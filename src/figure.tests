@@ -1,0 +1,21 @@
+import random
+import ./route
+
+test "the hands and the feet are drawn where the pose puts them" (seed: Int, frame: u16) {
+  var rng = random.new(seed), sheet = Sheet(seed, 0)
+  cousins = family.choose(edit rng, colors.red)
+  cousin = cousins[rng.below(4)]
+  body = pose.carrying(route.choose(edit rng), cousin, Int(frame))
+  draw(edit sheet, cousin, body, Int(frame))
+  for hand in body.hands {
+    expect sheet.marks.any(
+      mark => mark.ink.color == cousin.skin and (mark.points[0] - project(hand)).length() < 2.0
+    )
+  }
+
+  for foot in body.feet {
+    expect sheet.marks.any(
+      mark => mark.ink.color == colors.black and (mark.points[0] - project(foot.at)).length() < 18.0
+    )
+  }
+}
