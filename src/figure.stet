@@ -3,6 +3,7 @@ import ./colors { Color }
 import ./crayon { Sheet }
 import ./family { Cousin }
 import ./geometry { Point, Spot, arc, heading, oval, point, up }
+import ./letters
 import ./pose { Mood, Pose }
 import ./tower { pixels_per_metre, project }
 
@@ -233,4 +234,46 @@ pub fn draw(edit sheet: Sheet, cousin: Cousin, pose: Pose, frame: Int) {
     pose.mood,
     cousin.has_glasses,
   )
+}
+
+// Whatever a rider has brought along to pass the time.
+pub fn draw_pastime(edit sheet: Sheet, cousin: Cousin, pose: Pose, frame: Int) {
+  [left, right] = pose.hands
+  hand = project(left)
+  match cousin.pastime {
+    :reading => {
+      spine = hand.mix(project(right), 0.5)
+      for side in [-26.0, 26.0] {
+        page = [
+          spine + point(0.0, 10.0),
+          spine + point(side, 2.0),
+          spine + point(side, -28.0),
+          spine + point(0.0, -20.0),
+        ]
+        sheet.shape(page, colors.teal, :fine)
+      }
+    }
+    :lollipop => {
+      sheet.line([hand, hand - point(0.0, 26.0)], colors.black, 3)
+      sheet.ball(hand - point(0.0, 34.0), 13.0, colors.red)
+    }
+    :conducting => sheet.line(
+      [hand, hand + (hand - project(pose.hips)).normalize_or_zero() * 46.0],
+      colors.black,
+    )
+    :dozing => if pose.mood is :asleep {
+      for i in 0..2 {
+        drift = F64((frame + i * 8).floor_mod(16))
+        letters.write(
+          edit sheet,
+          "Z",
+          project(pose.head(cousin.build)) + point(drift * 2.0, -42.0 - drift * 3.0),
+          12.0 + drift,
+          colors.blue,
+          3,
+        )
+      }
+    }
+    :waving => {}
+  }
 }

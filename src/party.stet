@@ -5,6 +5,8 @@ import ./figure
 import ./flipbook { Cel }
 import ./geometry { Spot }
 import ./pose { Pose }
+import ./resting
+import ./rota { Corner }
 import ./route { Route }
 import ./sofa { Sofa }
 import ./tower
@@ -23,6 +25,11 @@ fn layer_over(spots: [Spot]) -> Int {
   layers.max() else panic("there are no spots")
 }
 
+// Whether a corner's cousin is nearer than the sofa. The outer two stand partly beside it.
+fn stands_in_front(couch: Sofa, corner: Corner) -> Bool {
+  couch.along.y * corner.along + couch.out.y * max(corner.out, 0.0) > 0.0
+}
+
 fn standing(take sheet: Sheet, couch: Sofa, cousin: Cousin, body: Pose, frame: Int) -> Neighbor {
   figure.draw(edit sheet, cousin, body, frame)
   Neighbor {
@@ -31,11 +38,7 @@ fn standing(take sheet: Sheet, couch: Sofa, cousin: Cousin, body: Pose, frame: I
       marks: sheet.marks,
     },
     depth: body.hips.y,
-    is_in_front: if cousin.corner.out > 0.0 {
-      body.facing.y < 0.0
-    } else {
-      couch.along.y * cousin.corner.along > 0.0
-    },
+    is_in_front: stands_in_front(couch, cousin.corner),
   }
 }
 
@@ -62,6 +65,13 @@ fn in_order(take couch: Cel, take neighbors: List<Neighbor>) -> List<Cel> {
 pub fn Party.cels(self, frame: Int, new_sheet: fn(Int) -> Sheet) -> List<Cel> {
   couch = @route.sofa(frame)
   var neighbors = List<Neighbor>()
+  rider = @cousins[Int(@route.rota.resting(frame))]
+  rest = resting.resting(@route, rider, frame)
+  is_aboard = resting.height_climbed(frame) > 0.5
+  if not is_aboard {
+    neighbors.push(standing(new_sheet(5), couch, rider, rest, frame))
+  }
+
   for i, cousin in @cousins {
     if @route.rota.duty(cousin.corner, frame) != :carrying { continue }
     neighbors.push(
@@ -70,6 +80,12 @@ pub fn Party.cels(self, frame: Int, new_sheet: fn(Int) -> Sheet) -> List<Cel> {
   }
 
   var sheet = new_sheet(0)
-  @upholstery.draw(edit sheet, couch, (edit _) => {})
+  @upholstery.draw(edit sheet, couch, (edit cushions) => {
+    if is_aboard { figure.draw(edit cushions, rider, rest, frame) }
+    if @route.rota.duty(rider.corner, frame) is :riding {
+      figure.draw_pastime(edit cushions, rider, rest, frame)
+    }
+  })
+
   in_order(Cel { layer: layer_over([couch.origin]), marks: sheet.marks }, neighbors)
 }

@@ -40,14 +40,22 @@ pub fn grips(couch: Sofa, corner: Corner) -> [Spot; 2] {
 table standing_room(corner: Corner) -> (F64, F64) {
   :upper_outer => (0.17, 0.29)
   :upper_inner => (0.3, 0.03)
-  :lower_inner => (0.5, 0.05)
+  :lower_inner => (0.49, 0.13)
   :lower_outer => (0.36, 0.265)
+}
+
+// A cousin who lets go steps back from their corner, and steps up again to take it. This goes from
+// 0 to 1.
+fn retreat(route: Route, corner: Corner, frame: Int) -> F64 {
+  if route.rota.resting(frame) != corner { return 0.0 }
+  ease(2.0, 8.0, F64(rota.beat_of(frame) - rota.swap_beat).abs())
 }
 
 fn station(route: Route, corner: Corner, frame: Int) -> Station {
   couch = route.sofa(frame)
   ahead = level(couch.along)
-  (past, beside) = standing_room(corner)
+  (room, beside) = standing_room(corner)
+  past = room + 0.2 * retreat(route, corner, frame)
   outward = spot(-ahead.y, ahead.x, 0.0)
   overhang = max(couch.top.dot(outward) * corner.out, 0.0) * 0.3
   at = couch.corner(corner)
@@ -88,7 +96,8 @@ pub fn carrying(route: Route, cousin: Cousin, frame: Int) -> Pose {
   pace = min((route.bearing(frame + 1) - route.bearing(frame)).abs(), 1.0)
   swagger = sin(walk.phase(frame)) * pace
   duck = ducking(route, frame, here.at)
-  stoop = ease(0.65, 0.25, hands[0].z - floor)
+  holding = 1.0 - retreat(route, cousin.corner, frame)
+  stoop = ease(0.65, 0.25, hands[0].z - floor) * holding
   stretch = ease(0.75, 1.05, hands[0].z - floor)
   lean = (walk.lean + (38.0 - walk.lean) * max(duck, stoop * 0.7)) * (1.0 - stretch)
   spine =
@@ -100,7 +109,7 @@ pub fn carrying(route: Route, cousin: Cousin, frame: Int) -> Pose {
   hips.z = floor + build.leg * (walk.tall - 0.3 * duck) + walk.bounce * swagger
   for _ in 0..8 {
     for hand in hands {
-      hips = within_reach(hips, hand - spine * build.torso, build.arm)
+      hips = within_reach(hips, hand - spine * build.torso, build.arm + 1.0 - holding)
     }
 
     for foot in feet { hips = within_reach(hips, foot.at, build.leg) }

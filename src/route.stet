@@ -14,15 +14,15 @@ pub table Mishap | bearing: F64 | delay: F64 {
 }
 
 // Where each shift starts and ends. It's at the front, where the changeover can be seen.
-pub const start_bearing = 8.0
+pub const start_bearing = 13.0
 
 // Once a shift, the cousins catch their breath. They happen to do it just where the helper's corner
 // is behind the pillar or a curtain.
 pub table breather_bearing(helper: Corner) -> F64 {
-  :upper_outer => 46.0
+  :upper_outer => 62.0
   :upper_inner => 136.0
   :lower_inner => 224.0
-  :lower_outer => 326.0
+  :lower_outer => 304.0
 }
 
 const breather_frames = 22.0
@@ -146,7 +146,7 @@ fn Route.hold(self, frame: Int) -> Hold {
       hold.pitch += 6.0 * trouble
     }
     :heave => {
-      hold.lift += (0.24 + 0.02 * jiggle) * trouble
+      hold.lift += (0.22 + 0.02 * jiggle) * trouble
       hold.pitch += 7.0 * trouble
     }
     :slip => {
