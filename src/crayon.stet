@@ -133,6 +133,17 @@ pub fn Sheet.color_in(
   @scribble(shape, color, pressure, slant)
 }
 
+// Draws sagging lines across a shape, as on a piece of cloth.
+pub fn Sheet.rule(edit self, shape: [Point], color: Color, slant: F64) {
+  across = heading(slant + 90.0)
+  var offset = 11.0 + (shape.map(at => at.dot(across)).min() else return)
+  while chord(shape, across, offset) is some((a, b)) {
+    sag = across * (b - a).length() * 0.09
+    @line([a, a.mix(b, 0.3) + sag, a.mix(b, 0.6) + sag * 1.2, b], color, 5, 55)
+    offset += 27.0
+  }
+}
+
 // A solid thing: colored in, with a darker line round it.
 pub fn Sheet.shape(
   edit self,

@@ -1,10 +1,12 @@
 // Puts a seed's whole film together.
 import random
+import ./blanket
 import ./colors
 import ./crayon { Mark, Sheet }
 import ./family
 import ./flipbook { Backdrop, Flipbook, Frame }
 import ./geometry { point, rectangle }
+import ./hiding
 import ./house { House }
 import ./letters
 import ./obstacles { Obstacle }
@@ -30,6 +32,7 @@ pub fn Film.new(seed: Int) -> Film {
     party: Party {
       route: way_up,
       upholstery: cloth,
+      blanket: blanket.choose(edit rng),
       cousins: family.choose(edit rng, cloth.color),
     },
     clutter: obstacles.choose(edit rng),
@@ -85,6 +88,11 @@ fn Film.storey(self, storey: Int, tracing: Int) -> List<Backdrop> {
     marks =
       @drawn(number + 200 + place, (edit sheet) => scenery.draw_tread(edit sheet, @home, tread))
     backdrops.push(Backdrop { layer, tracing, first_frame, marks })
+  }
+
+  if hiding.curtain(@party.route, twin) is some(panel) {
+    curtain = @drawn(number + 3, (edit sheet) => scenery.draw_curtain(edit sheet, @home, panel))
+    backdrops.push(Backdrop { layer: tower.curtain_layer, tracing, marks: curtain })
   }
 
   obstacle = Obstacle(@party.route.mishap(twin), twin)

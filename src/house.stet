@@ -14,6 +14,7 @@ pub data House {
   pillar_style: PillarStyle,
   wood: Color,
   carpet: Color,
+  curtains: Color,
   windows: WindowStyle,
   weather: Weather,
 }
@@ -22,13 +23,15 @@ pub fn pick<T: Copy>(edit rng: random.Rng, choices: [T]) -> T { choices[rng.belo
 
 pub fn choose(edit rng: random.Rng) -> House {
   papers = [colors.yellow, colors.sky, colors.lime, colors.pink, colors.orange, colors.teal]
+  fabrics = rng.sample([colors.red, colors.green, colors.blue, colors.purple, colors.teal], 2)
   House {
     walls: rng.sample(papers, 4),
     motif: pick(edit rng, Motif.all),
     pillar: pick(edit rng, [colors.gray, colors.tan, colors.yellow, colors.sky, colors.orange]),
     pillar_style: pick(edit rng, PillarStyle.all),
     wood: pick(edit rng, [colors.tan, colors.tan, colors.brown, colors.gray]),
-    carpet: pick(edit rng, [colors.red, colors.green, colors.blue, colors.purple, colors.teal]),
+    carpet: fabrics[0],
+    curtains: fabrics[1],
     windows: pick(edit rng, WindowStyle.all),
     weather: pick(edit rng, Weather.all),
   }

@@ -1,19 +1,21 @@
 // Draws the sofa and everyone with it, in an order that puts nearer things in front.
+import ./blanket { Blanket }
 import ./crayon { Sheet }
 import ./family { Cousin }
 import ./figure
 import ./flipbook { Cel }
 import ./geometry { Spot }
+import ./hiding
 import ./pose { Pose }
 import ./resting
 import ./rota { Corner }
 import ./route { Route }
-import ./sofa { Sofa }
+import ./sofa { Sofa, faces_viewer }
 import ./tower
 import ./upholstery { Upholstery }
 
 // `cousins` is in the order of their corners.
-pub data Party { route: Route, upholstery: Upholstery, cousins: List<Cousin> }
+pub data Party { route: Route, upholstery: Upholstery, blanket: Blanket, cousins: List<Cousin> }
 
 // Something that stands beside the sofa.
 data Neighbor { cel: Cel, depth: F64, is_in_front: Bool }
@@ -61,31 +63,77 @@ fn in_order(take couch: Cel, take neighbors: List<Neighbor>) -> List<Cel> {
   behind + [couch] + in_front
 }
 
+// The tail of the blanket at a corner. It's in front if either of the sides that meet there is
+// seen.
+fn Party.tail(
+  self,
+  take sheet: Sheet,
+  couch: Sofa,
+  corner: Corner,
+  spread: F64,
+  frame: Int,
+) -> Neighbor {
+  @blanket.draw_tail(edit sheet, couch, corner, spread, frame)
+  Neighbor {
+    cel: Cel { layer: layer_over(blanket.hem(couch, corner, frame)), marks: sheet.marks },
+    depth: couch.corner(corner).y - 0.25,
+    is_in_front: shows_a_side(couch, corner),
+  }
+}
+
+fn shows_a_side(couch: Sofa, corner: Corner) -> Bool {
+  faces_viewer(couch.along * corner.along) or faces_viewer(couch.out * corner.out)
+}
+
+// Draws the sofa, with the blanket on it, and the rider if they're aboard. `spreads` is by corner.
+fn Party.draw_sofa(self, edit sheet: Sheet, frame: Int, rider: Cousin, rest: Pose, spreads: [F64]) {
+  couch = @route.sofa(frame)
+  is_riding = @route.rota.duty(rider.corner, frame) is :riding
+  airing = hiding.airing(@route, frame)
+  @upholstery.draw(edit sheet, couch, (edit cushions) => {
+    for i, corner in Corner.all {
+      @blanket.draw_train(edit cushions, couch, corner, spreads[i], frame)
+    }
+
+    if is_riding { figure.draw(edit cushions, rider, rest, frame) }
+    @blanket.draw_middle(edit cushions, couch, rest.hands, airing, frame)
+    if is_riding and airing == 0.0 { figure.draw_pastime(edit cushions, rider, rest, frame) }
+    if not is_riding and resting.is_aboard(frame) { figure.draw(edit cushions, rider, rest, frame) }
+  })
+
+  // From underneath, even the farthest corner can be seen.
+  if faces_viewer(couch.top) { return }
+  for i, corner in Corner.all {
+    if spreads[i] == 1.0 and not shows_a_side(couch, corner) {
+      @blanket.draw_tuck(edit sheet, couch, corner, frame)
+    }
+  }
+}
+
+pub fn Party.pose(self, cousin: Cousin, frame: Int) -> Pose {
+  if @route.rota.duty(cousin.corner, frame) is :carrying {
+    pose.carrying(@route, cousin, frame)
+  } else {
+    resting.resting(@route, cousin, frame)
+  }
+}
+
 // `new_sheet` gives a clean sheet for each number.
 pub fn Party.cels(self, frame: Int, new_sheet: fn(Int) -> Sheet) -> List<Cel> {
   couch = @route.sofa(frame)
-  var neighbors = List<Neighbor>()
   rider = @cousins[Int(@route.rota.resting(frame))]
-  rest = resting.resting(@route, rider, frame)
-  is_aboard = resting.height_climbed(frame) > 0.5
-  if not is_aboard {
-    neighbors.push(standing(new_sheet(5), couch, rider, rest, frame))
-  }
-
+  spreads = Corner.all.map(corner => F64(hiding.blanket_spread(@route, corner, frame)) / 100.0)
+  var neighbors = List<Neighbor>()
   for i, cousin in @cousins {
-    if @route.rota.duty(cousin.corner, frame) != :carrying { continue }
-    neighbors.push(
-      standing(new_sheet(1 + i), couch, cousin, pose.carrying(@route, cousin, frame), frame)
-    )
+    if spreads[i] > 0.0 {
+      neighbors.push(@tail(new_sheet(5 + i), couch, cousin.corner, spreads[i], frame))
+    }
+
+    if cousin.corner == rider.corner and resting.is_aboard(frame) { continue }
+    neighbors.push(standing(new_sheet(1 + i), couch, cousin, @pose(cousin, frame), frame))
   }
 
   var sheet = new_sheet(0)
-  @upholstery.draw(edit sheet, couch, (edit cushions) => {
-    if is_aboard { figure.draw(edit cushions, rider, rest, frame) }
-    if @route.rota.duty(rider.corner, frame) is :riding {
-      figure.draw_pastime(edit cushions, rider, rest, frame)
-    }
-  })
-
+  @draw_sofa(edit sheet, frame, rider, @pose(rider, frame), spreads)
   in_order(Cel { layer: layer_over([couch.origin]), marks: sheet.marks }, neighbors)
 }

@@ -3,6 +3,7 @@ import arrays
 import ./family { Cousin }
 import ./gait { Foot }
 import ./geometry { Spot, cos, ease, level, sin, up }
+import ./hiding
 import ./pose { Pose }
 import ./rota { climb_beat, shift_frames, stop_beat, swap_beat, thanks_beat }
 import ./route { Route }
@@ -89,7 +90,14 @@ fn riding(route: Route, cousin: Cousin, frame: Int) -> Pose {
     0.0
   }
 
-  flat = max(nap, if mishap is :duck { trouble } else { 0.0 })
+  airing = hiding.airing(route, frame)
+  neck = seated.neck(cousin.build)
+  for i, edit hand in seated.hands {
+    raised = geometry.spot(F64(i) * 0.66 - 0.33, 0.0, 0.42 + 0.05 * sin(beat * 90.0))
+    hand = hand.mix(neck + raised, airing)
+  }
+
+  flat = max(nap * (1.0 - airing), if mishap is :duck { trouble } else { 0.0 })
   blend(seated, lying(couch, cousin), flat, flat)
 }
 
@@ -137,7 +145,7 @@ fn standing_by(route: Route, cousin: Cousin, frame: Int) -> Pose {
 
 // How far a cousin has climbed, from 0 on the stairs, through a half on the arm, to 1 on the
 // cushions.
-pub fn height_climbed(frame: Int) -> F64 {
+fn height_climbed(frame: Int) -> F64 {
   beat = rota.beat_of(frame)
   if beat < stop_beat { return 1.0 }
   if beat < thanks_beat {
@@ -146,6 +154,8 @@ pub fn height_climbed(frame: Int) -> F64 {
 
   F64(max(beat - climb_beat, 0)) / F64(shift_frames - climb_beat)
 }
+
+pub fn is_aboard(frame: Int) -> Bool { height_climbed(frame) >= 0.5 }
 
 pub fn resting(route: Route, cousin: Cousin, frame: Int) -> Pose {
   climbed = height_climbed(frame)

@@ -2,6 +2,7 @@
 import ./colors { Color }
 import ./crayon { Sheet }
 import ./geometry { Point, Spot, arc, cos, heading, oval, point, rectangle, sin, up }
+import ./hiding
 import ./house { House }
 import ./tower { around, pillar_radius, project, project_all, wall_radius }
 
@@ -253,4 +254,31 @@ pub fn sketch_tread(edit sheet: Sheet, home: House, tread: Int) {
     3,
     70,
   )
+}
+
+pub fn draw_curtain(edit sheet: Sheet, home: House, panel: hiding.Panel) {
+  (left, top, right, bottom) =
+    (panel.top_left.x, panel.top_left.y, panel.bottom_right.x, panel.bottom_right.y)
+  pleats = List.filled_by(
+    11,
+    i => point(right + (left - right) * F64(i) / 10.0, bottom + 4.0 + F64(i % 2) * 13.0),
+  )
+  cloth = [point(left, top), point(right, top)] + pleats
+  sheet.shape(cloth, home.curtains, :hard, -80.0)
+  for i in 0..5 {
+    pleat = pleats[i * 2]
+    if i > 0 {
+      sheet.line([point(pleat.x, top), pleat], colors.darker(home.curtains), 3, 60)
+    }
+
+    for row in 0..4 {
+      at = point(pleats[i * 2 + 1].x, top + 50.0 + F64(row) * 96.0 + F64(i % 2) * 48.0)
+      sheet.dot(at, colors.paper, 14)
+    }
+  }
+
+  sheet.line([point(left - 22.0, top - 9.0), point(right + 22.0, top - 9.0)], colors.brown, 9)
+  for i in 0..6 {
+    sheet.outline(oval(point(pleats[i * 2].x, top - 7.0), 6.0, 11.0), colors.yellow)
+  }
 }

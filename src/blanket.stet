@@ -1,0 +1,167 @@
+// Draws the blanket, which lies on the rider's lap and trails over the helper's corner.
+import random
+import ./colors { Color }
+import ./crayon { Sheet }
+import ./geometry { Point, Spot, ease, hull, level, point, sin, up }
+import ./hiding { Gap, gap_radius }
+import ./house { pick }
+import ./rota { Corner }
+import ./sofa { Sofa, half_depth, seat_height }
+import ./tower { around, project, project_all }
+
+pub data Blanket { color: Color, check: Color }
+
+pub fn choose(edit rng: random.Rng) -> Blanket {
+  Blanket {
+    color: pick(edit rng, [colors.yellow, colors.yellow, colors.sky, colors.lime]),
+    check: pick(edit rng, [colors.red, colors.blue, colors.purple]),
+  }
+}
+
+// Adds ripples to a hull's edges. They only bulge outward, so it still hides all that it did.
+fn rippled(outline: [Point], frame: Int) -> List<Point> {
+  var shape = List<Point>()
+  for i, from in outline {
+    edge = outline[(i + 1) % outline.size] - from
+    pieces = 1 + geometry.whole(edge.length() / 15.0)
+    for piece in 0..pieces {
+      at = from + edge * F64(piece) / F64(pieces)
+      bulge = 3.5 + 3.5 * sin((at.x + at.y - outline[0].y) * 5.0 - F64(frame) * 45.0)
+      shape.push(at - edge.perpendicular().normalize_or_zero() * bulge)
+    }
+  }
+
+  shape
+}
+
+fn Blanket.draw_cloth(self, edit sheet: Sheet, points: [Point], frame: Int) {
+  shape = rippled(hull(points), frame)
+  sheet.color_in(shape, @color, :hard, -70.0)
+  sheet.rule(shape, @check, 8.0)
+  sheet.outline(shape, colors.darker(@color))
+}
+
+// The edge along which the blanket goes over the top of the sofa, at a corner.
+fn crest(couch: Sofa, corner: Corner) -> [Spot; 2] {
+  end = corner.along * couch.length.half
+  if corner.out > 0.0 {
+    [
+      couch.at(end, 0.1, sofa.arm_height + 0.02),
+      couch.at(end - corner.along * 0.2, half_depth, sofa.arm_height + 0.02),
+    ]
+  } else {
+    [
+      couch.at(end, -0.12, sofa.arm_height + 0.06),
+      couch.at(end - corner.along * 0.26, -half_depth, sofa.back_height - 0.04),
+    ]
+  }
+}
+
+fn ring(center: Spot, radius: F64) -> List<Spot> {
+  List.filled_by(8, i => center + around(F64(i) * 45.0, radius, 0.0))
+}
+
+// Where the blanket meets the stairs. It ripples, and one end drags behind.
+pub fn hem(couch: Sofa, corner: Corner, frame: Int) -> List<Spot> {
+  center = couch.corner(corner)
+  behind = level(couch.along) * -1.0
+  List.filled_by(10, i => {
+    way = around(F64(i) * 36.0, 1.0, 0.0)
+    reach = 0.22 + 0.025 * sin(F64(frame * 45 + i * 140)) + 0.26 * max(way.dot(behind), 0.0).powi(4)
+    tower.floor_under(center + way * reach, couch.bearing)
+  })
+}
+
+// The part that hangs down. When `spread` is 1 it's drawn round the whole of the gap.
+pub fn Blanket.draw_tail(
+  self,
+  edit sheet: Sheet,
+  couch: Sofa,
+  corner: Corner,
+  spread: F64,
+  frame: Int,
+) {
+  drop = ease(0.3, 1.0, spread)
+  if drop == 0.0 { return }
+
+  gap = Gap(couch, corner)
+  [left, right] = crest(couch, corner)
+  top = project(left.mix(right, 0.5))
+  edge = hem(couch, corner, frame)
+  body = ring(gap.top, gap_radius + 0.03) + ring(gap.floor - up(0.03), gap_radius + 0.05) + edge
+  @draw_cloth(
+    edit sheet,
+    project_all([left, right]) + body.map(at => top.mix(project(at), drop)),
+    frame,
+  )
+
+  for i, at in edge {
+    if at.y < gap.floor.y { continue }
+    end = top.mix(project(at), drop)
+    fold = [
+      top.mix(end, 0.08),
+      top.mix(end, 0.55) + point(4.0 * sin(F64(frame * 45 + i * 140)), 0.0),
+      end,
+    ]
+    if i % 2 == 0 { sheet.line(fold, @check, 3, 60) }
+
+    for x in [-6.0, 6.0] {
+      sheet.line([end + point(x, 4.0), end + point(x * 1.3, 17.0)], @check, 3)
+    }
+  }
+}
+
+// A fold that's caught under the corner, for when the rest of the tail hangs behind the sofa.
+pub fn Blanket.draw_tuck(self, edit sheet: Sheet, couch: Sofa, corner: Corner, frame: Int) {
+  @draw_cloth(edit sheet, geometry.oval(project(couch.corner(corner)), 21.0, 19.0), frame)
+}
+
+fn lap(couch: Sofa) -> List<Spot> {
+  [
+    (-0.26, 0.16, 0.15),
+    (0.26, 0.16, 0.15),
+    (0.32, 0.38, 0.06),
+    (-0.32, 0.38, 0.06),
+    (0.24, 0.4, -0.1),
+    (-0.2, 0.4, -0.13),
+  ].map(((along, out, height)) => couch.at(along, out, seat_height + height))
+}
+
+// The part that runs from the lap to the top of a tail.
+pub fn Blanket.draw_train(
+  self,
+  edit sheet: Sheet,
+  couch: Sofa,
+  corner: Corner,
+  spread: F64,
+  frame: Int,
+) {
+  if spread == 0.0 { return }
+  start = [0.12, 0.36].map(out => couch.at(corner.along * 0.22, out, seat_height + 0.08))
+  end = crest(couch, corner).map(at => start[0].mix(at, ease(0.0, 0.4, spread)))
+  @draw_cloth(edit sheet, project_all(start + end), frame)
+}
+
+// The middle of the blanket, which the rider holds up and shakes as `airing` goes to 1.
+pub fn Blanket.draw_middle(
+  self,
+  edit sheet: Sheet,
+  couch: Sofa,
+  hands: [Spot; 2],
+  airing: F64,
+  frame: Int,
+) {
+  flap = sin(F64(frame) * 90.0)
+  [left, right] = hands
+  billow = [
+    left,
+    right,
+    right + geometry.spot(0.12 + 0.08 * flap, 0.0, 0.5),
+    left + geometry.spot(0.08 * flap - 0.12, 0.0, 0.5),
+    left.mix(right, 0.7) + up(0.66 + 0.1 * flap),
+    left.mix(right, 0.25) + up(0.66 - 0.1 * flap),
+  ]
+  lifted = ease(0.3, 1.0, airing)
+  folded = lap(couch)
+  @draw_cloth(edit sheet, List.filled_by(6, i => project(folded[i].mix(billow[i], lifted))), frame)
+}
