@@ -40,8 +40,13 @@ const names: List<Text> = [
 ]
 
 const thanks: List<Text> = [
-  "THANK YOU", "THANKS EVER SO", "MANY THANKS", "THANK YOU KINDLY", "THANKS A LOT",
-  "THANK YOU AGAIN", "FANK YOU",
+  "THANK YOU",
+  "THANKS\nEVER SO",
+  "MANY\nTHANKS",
+  "THANK YOU\nKINDLY",
+  "THANKS\nA LOT",
+  "THANK YOU\nVERY MUCH",
+  "FANK YOU",
 ]
 
 // Returns the cousins in the order of `Corner.all`. No two are alike in anything that's sampled.

@@ -4,7 +4,7 @@ import ./blanket
 import ./colors
 import ./crayon { Mark, Sheet }
 import ./family
-import ./flipbook { Backdrop, Flipbook, Frame }
+import ./flipbook { Backdrop, Cel, Flipbook, Frame }
 import ./geometry { point, rectangle }
 import ./hiding
 import ./house { House }
@@ -17,6 +17,7 @@ import ./scenery
 import ./svg
 import ./tower
 import ./upholstery
+import ./words
 
 // Everything that a seed decides.
 pub data Film { seed: Int, home: House, party: Party, clutter: obstacles.Clutter }
@@ -120,10 +121,10 @@ fn Film.backdrops(self, least_scroll: Int, most_scroll: Int) -> List<Backdrop> {
 }
 
 fn Film.frame(self, number: Int) -> Frame {
-  Frame {
-    scroll: tower.scroll_to(@party.route.bearing(number)),
-    cels: @party.cels(number, part => Sheet(@seed, number * 100 + part)),
-  }
+  var cels = @party.cels(number, part => Sheet(@seed, number * 100 + part))
+  tags = @drawn(number * 100 + 10, (edit sheet) => words.draw(edit sheet, @party, number))
+  cels.push(Cel { layer: tower.words_layer, marks: tags })
+  Frame { scroll: tower.scroll_to(@party.route.bearing(number)), cels }
 }
 
 fn Film.captions(self, tracing: Int) -> List<Mark> {

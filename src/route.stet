@@ -112,6 +112,10 @@ pub fn Route.bearing(self, frame: Int) -> F64 {
   F64(rota.shift_of(frame)) * 360.0 + @progress(frame)
 }
 
+pub fn Route.is_at_breather(self, frame: Int) -> Bool {
+  (@progress(frame) - breather_bearing(@rota.rider(rota.shift_of(frame)))).abs() < 4.0
+}
+
 // How deep the cousins are in this shift's mishap, from 0 to 1.
 pub fn Route.trouble(self, frame: Int) -> F64 {
   mishap = @mishap(rota.shift_of(frame))

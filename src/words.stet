@@ -1,0 +1,137 @@
+// The cousins' names, which follow them about, and what they say.
+import ./colors { Color }
+import ./crayon { Sheet }
+import ./family { Cousin }
+import ./flipbook
+import ./geometry { Point, point }
+import ./letters
+import ./party { Party }
+import ./rota
+import ./route { Mishap, Route }
+import ./tower { project }
+
+table cry(mishap: Mishap) -> Str {
+  :duck    => "DUCK!"
+  :squeeze => "TILT IT!"
+  :heave   => "HEAVE!"
+  :slip    => "WHOA!"
+}
+
+// They shout as they come up to an obstacle, and for as long as they're losing ground.
+fn is_worth_a_shout(route: Route, frame: Int) -> Bool {
+  shift = rota.shift_of(frame)
+  mishap = route.mishap(shift)
+  if mishap is :slip { return route.bearing(frame) < route.bearing(frame - 9) - 1.0 }
+  -34.0 < route.bearing(frame) - F64(shift) * 360.0 - mishap.bearing < 1.0
+}
+
+// What a cousin is saying, with a line break where the bubble needs one.
+fn speech(route: Route, cousin: Cousin, frame: Int) -> Text? {
+  shift = rota.shift_of(frame)
+  match route.rota.duty(cousin.corner, frame) {
+    :thanking => return cousin.thanks
+    :letting_go => return "MY TURN"
+    :carrying => {}
+    :riding | :climbing_down | :climbing_up => return none
+  }
+
+  // Whoever has just had a rest has the breath to shout.
+  if cousin.corner != route.rota.rider(shift - 1) { return none }
+  if is_worth_a_shout(route, frame) { return cry(route.mishap(shift)) }
+
+  // It takes them until the last storey to wonder.
+  if shift.floor_mod(4) == 3 and route.is_at_breather(frame) {
+    "WHO HAS THE\nOTHER CORNER?"
+  } else {
+    none
+  }
+}
+
+const letter_height = 21.0
+const line_height = 30.0
+
+// A name or a speech bubble. `reach` is half its width and height.
+data Tag { text: Text, is_speech: Bool, color: Color, head: Point, center: Point, reach: Point }
+
+// How far to move something at `offset` from another, so that they're `room` apart.
+fn shove(offset: Point, room: Point) -> Point {
+  scaled = offset / room
+  scaled.normalize_or_zero() * max(1.15 - scaled.length(), 0.0) * room
+}
+
+// Nudges the tags off each other, the faces and the sofa, and keeps them on the page.
+fn spread_out(edit tags: [Tag], sofa: Point) {
+  for _ in 0..30 {
+    for i in 0..tags.size {
+      (center, reach) = (tags[i].center, tags[i].reach)
+      var push = shove(center - sofa, reach + 80.0)
+      for j, other in tags {
+        push += shove(center - other.head - point(0.0, 30.0), reach + point(42.0, 72.0))
+        if j != i {
+          push += shove(center - other.center, reach + other.reach + 5.0)
+        }
+      }
+
+      moved = center + push * 0.4
+      tags[i].center =
+        point(moved.x.clamp(reach.x + 8.0, F64(flipbook.width) - reach.x - 8.0), moved.y)
+    }
+  }
+}
+
+fn tags_in(party: Party, frame: Int) -> List<Tag> {
+  sofa = project(party.route.sofa(frame).at(0.0, 0.0, 0.35))
+  var tags = List<Tag>()
+  for cousin in party.cousins {
+    head = project(party.pose(cousin, frame).head(cousin.build))
+    said = speech(party.route, cousin, frame)
+    text = said else cousin.name
+    lines = text.lines()
+    widest =
+      lines.map(line => letters.width(line, letter_height)).max() else panic("a tag has no words")
+    padding = if said is none { point(4.0, 0.0) } else { point(24.0, 17.0) }
+    reach = point(widest, F64(lines.size) * line_height) / 2.0 + padding
+    away = (head - sofa) / 110.0 + point(0.0, if said is none { -0.9 } else { -2.5 })
+    center = head + away.normalize_or_zero() * (reach + 56.0)
+    tags.push(Tag { text, is_speech: said is not none, color: cousin.color, head, center, reach })
+  }
+
+  spread_out(edit tags, sofa)
+  tags
+}
+
+fn Tag.draw(self, edit sheet: Sheet) {
+  way = (@head - @center).normalize_or_zero()
+  (edge, tip) = (@center + (way / @reach).normalize_or_zero() * @reach, @head - way * 40.0)
+  if @is_speech {
+    bubble = geometry.blunt(
+      geometry.rectangle(-1.0, -1.0, 1.0, 1.0).map(at => @center + at * @reach),
+      22.0,
+    )
+    sheet.cover(bubble, colors.paper)
+    sheet.outline(bubble, @color)
+    tail = [
+      edge - way * 6.0 + way.perpendicular() * 11.0,
+      tip + way * 6.0,
+      edge - way * 6.0 - way.perpendicular() * 11.0,
+    ]
+    sheet.cover(tail, colors.paper)
+    sheet.line(tail, @color, 3)
+  } else {
+    half = point(@reach.x - 14.0, 0.0)
+    sheet.line([@center - half, @center + half], colors.paper, 34, 78)
+    if (tip - edge).dot(way) > 8.0 {
+      sheet.line([edge + way * 3.0, tip], colors.mix(@color, colors.black, 30), 3)
+    }
+  }
+
+  lines = @text.lines()
+  for i, line in lines {
+    middle = @center + point(0.0, (F64(i) - F64(lines.size - 1) / 2.0) * line_height)
+    letters.write(edit sheet, line, middle, letter_height, colors.mix(@color, colors.black, 20))
+  }
+}
+
+pub fn draw(edit sheet: Sheet, party: Party, frame: Int) {
+  for tag in tags_in(party, frame).sorted_by(tag => tag.is_speech) { tag.draw(edit sheet) }
+}
