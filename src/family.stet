@@ -33,7 +33,7 @@ pub data Cousin {
   has_glasses: Bool,
 }
 
-const names: List<Text> = [
+pub const names: List<Text> = [
   "ADA", "BEN", "CLEO", "DOT", "EZRA", "FINN", "GUS", "HANA", "IVY", "JO", "KOFI", "LULU", "MAX",
   "NELL", "OTTO", "PIP", "QUINN", "RAVI", "SAM", "TESS", "UMA", "VIC", "WREN", "YUKI", "ZED",
   "ALFIE", "BEA", "MO", "NOOR", "ROSA", "TOM", "INES",

@@ -3,6 +3,7 @@ import random
 import ./blanket
 import ./colors
 import ./crayon { Mark, Sheet }
+import ./evidence { Evidence }
 import ./family
 import ./flipbook { Backdrop, Cel, Flipbook, Frame }
 import ./geometry { point, rectangle }
@@ -20,31 +21,32 @@ import ./upholstery
 import ./words
 
 // Everything that a seed decides.
-pub data Film { seed: Int, home: House, party: Party, clutter: obstacles.Clutter }
+pub data Film {
+  seed: Int,
+  home: House,
+  party: Party,
+  clutter: obstacles.Clutter,
+  evidence: Evidence,
+}
 
 pub fn Film.new(seed: Int) -> Film {
   var rng = random.new(seed)
   home = house.choose(edit rng)
   way_up = route.choose(edit rng)
   cloth = upholstery.choose(edit rng, home.carpet)
+  cousins = family.choose(edit rng, cloth.color)
   Film {
     seed,
     home,
-    party: Party {
-      route: way_up,
-      upholstery: cloth,
-      blanket: blanket.choose(edit rng),
-      cousins: family.choose(edit rng, cloth.color),
-    },
+    party: Party { route: way_up, upholstery: cloth, blanket: blanket.choose(edit rng), cousins },
     clutter: obstacles.choose(edit rng),
+    evidence: evidence.choose(edit rng, cousins),
   }
 }
 
-fn Film.drawn(self, number: Int, draw: fn(edit Sheet)) -> List<Mark> {
-  var sheet = Sheet(@seed, number)
-  draw(edit sheet)
-  sheet.marks
-}
+// A clean sheet for one part of a drawing, which trembles in its own way. Frames are the drawings
+// from 0 up, and the scenery and the captions have the numbers below.
+fn Film.sheet(self, drawing: Int, part: Int) -> Sheet { Sheet(@seed, drawing * 100 + part) }
 
 // The first frame in which a tread is colored in, or none if it never is. The near flight would
 // hide the cousins while they're behind it, so it's only a sketch until they're about to step on
@@ -59,51 +61,63 @@ fn Film.colored_from(self, tread: Int) -> Int? {
   none
 }
 
+// A piece of a storey's scenery. Treads are counted from the bottom of their storey.
+type Piece = wall | hangings | pillar | curtain | obstacle | sketch(Int) | tread(Int)
+
+fn Film.obstacle(self, storey: Int) -> Obstacle { Obstacle(@party.route.mishap(storey), storey) }
+
+fn Film.layer_of(self, piece: Piece, storey: Int) -> Int {
+  match piece {
+    :wall => tower.wallpaper_layer
+    :hangings => tower.wall_layer
+    :pillar => tower.pillar_layer
+    :curtain => tower.curtain_layer
+    :obstacle => @obstacle(storey).layer()
+    :sketch(tread) | :tread(tread) => tower.tread_layer(tread)
+  }
+}
+
+fn Film.draw_piece(self, edit sheet: Sheet, piece: Piece, storey: Int) {
+  first_tread = storey * tower.treads_per_storey
+  match piece {
+    :wall => scenery.draw_wall(edit sheet, @home, storey)
+    :hangings => {
+      scenery.draw_window(edit sheet, @home, storey)
+      @evidence.draw_keepsake(edit sheet, @party.cousins, storey)
+    }
+    :pillar => scenery.draw_pillar(edit sheet, @home, storey)
+    :curtain => if hiding.curtain(@party.route, storey) is some(panel) {
+      scenery.draw_curtain(edit sheet, @home, panel)
+    }
+    :obstacle => @obstacle(storey).draw(edit sheet, @clutter)
+    :sketch(tread) => scenery.sketch_tread(edit sheet, @home, first_tread + tread)
+    :tread(tread) => scenery.draw_tread(edit sheet, @home, first_tread + tread)
+  }
+}
+
 // The scenery of any storey. It's drawn where its twin among the first four stands, and then moved,
 // so that the two match to the pixel when the loop joins.
 fn Film.storey(self, storey: Int, tracing: Int) -> List<Backdrop> {
+  var pieces: List<Piece> = [:wall, :hangings, :pillar]
+  for tread in 0..tower.treads_per_storey { pieces.extend([:sketch(tread), :tread(tread)]) }
+  pieces.extend([:curtain, :obstacle])
+
   twin = storey.floor_mod(tower.storeys)
-  number = -1000 * (1 + twin * flipbook.tracings + tracing)
-  var backdrops: List<Backdrop> = [
-    Backdrop {
-      layer: tower.wall_layer,
-      tracing,
-      marks: @drawn(number, (edit sheet) => {
-        scenery.draw_wall(edit sheet, @home, twin)
-        scenery.draw_window(edit sheet, @home, twin)
-      }),
-    },
-    Backdrop {
-      layer: tower.pillar_layer,
-      tracing,
-      marks: @drawn(number + 1, (edit sheet) => scenery.draw_pillar(edit sheet, @home, twin)),
-    },
-  ]
-  for place in 0..tower.treads_per_storey {
-    tread = twin * tower.treads_per_storey + place
-    layer = tower.tread_layer(tread)
-    sketch =
-      @drawn(number + 100 + place, (edit sheet) => scenery.sketch_tread(edit sheet, @home, tread))
-    backdrops.push(Backdrop { layer, tracing, marks: sketch })
-    first_frame = @colored_from(storey * tower.treads_per_storey + place) else continue
-    marks =
-      @drawn(number + 200 + place, (edit sheet) => scenery.draw_tread(edit sheet, @home, tread))
-    backdrops.push(Backdrop { layer, tracing, first_frame, marks })
-  }
+  var backdrops = List<Backdrop>()
+  for i, piece in pieces {
+    first_frame = match piece {
+      :tread(tread) => @colored_from(storey * tower.treads_per_storey + tread) else continue
+      else => 0
+    }
 
-  if hiding.curtain(@party.route, twin) is some(panel) {
-    curtain = @drawn(number + 3, (edit sheet) => scenery.draw_curtain(edit sheet, @home, panel))
-    backdrops.push(Backdrop { layer: tower.curtain_layer, tracing, marks: curtain })
-  }
-
-  obstacle = Obstacle(@party.route.mishap(twin), twin)
-  drawing = @drawn(number + 2, (edit sheet) => obstacle.draw(edit sheet, @clutter))
-  backdrops.push(Backdrop { layer: obstacle.layer(), tracing, marks: drawing })
-
-  for edit backdrop in backdrops {
-    for edit mark in backdrop.marks {
+    var sheet = @sheet(-1 - twin * flipbook.tracings - tracing, i)
+    @draw_piece(edit sheet, piece, twin)
+    var marks = sheet.marks
+    for edit mark in marks {
       for edit at in mark.points { at.y -= F64((storey - twin) * tower.storey_pixels) }
     }
+
+    backdrops.push(Backdrop { layer: @layer_of(piece, twin), tracing, first_frame, marks })
   }
 
   backdrops
@@ -121,17 +135,25 @@ fn Film.backdrops(self, least_scroll: Int, most_scroll: Int) -> List<Backdrop> {
 }
 
 fn Film.frame(self, number: Int) -> Frame {
-  var cels = @party.cels(number, part => Sheet(@seed, number * 100 + part))
-  tags = @drawn(number * 100 + 10, (edit sheet) => words.draw(edit sheet, @party, number))
-  cels.push(Cel { layer: tower.words_layer, marks: tags })
+  var cats = @sheet(number, 0), tags = @sheet(number, 1)
+  @evidence.draw_cats(edit cats, @party, number)
+  words.draw(edit tags, @party, number)
+
+  var cels: List<Cel> = [Cel { layer: tower.wall_layer, marks: cats.marks }]
+  cels.append(@evidence.dents(@party, number, part => @sheet(number, 10 + part)))
+  cels.append(@party.cels(number, part => @sheet(number, 50 + part)))
+  cels.push(Cel { layer: tower.words_layer, marks: tags.marks })
+  cels.retain(cel => not cel.marks.is_empty())
   Frame { scroll: tower.scroll_to(@party.route.bearing(number)), cels }
 }
 
 fn Film.captions(self, tracing: Int) -> List<Mark> {
-  @drawn(-1 - tracing, (edit sheet) => {
-    sheet.cover(rectangle(-9.0, -9.0, 909.0, 78.0), colors.paper)
-    letters.write(edit sheet, "WHO HAS THE OTHER CORNER", point(450.0, 40.0), 38.0, colors.red, 6)
-  })
+  var sheet = @sheet(-100, tracing)
+  sheet.cover(rectangle(-9.0, -9.0, 909.0, 78.0), colors.paper)
+  letters.write(edit sheet, "WHO HAS THE OTHER CORNER", point(450.0, 40.0), 38.0, colors.red, 6)
+  sheet.cover(rectangle(-9.0, 1082.0, 909.0, 1169.0), colors.paper)
+  @evidence.draw_names(edit sheet, @party.cousins, 1122.0)
+  sheet.marks
 }
 
 pub fn Film.still(self, number: Int) -> Text {

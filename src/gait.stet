@@ -26,7 +26,8 @@ pub data Foot { at: Spot, is_planted: Bool }
 // How far a foot stays from the edges of its tread.
 const toe_room = 0.07
 
-fn footfall(station: Station, sideways: F64) -> Spot {
+// The spot on a tread where a foot comes down, a little to one side of a station.
+pub fn footfall(station: Station, sideways: F64) -> Spot {
   aim = station.at + station.side * sideways
   (bearing, radius) = (tower.bearing_of(aim, station.bearing), tower.radius_of(aim))
   tread = tower.tread_at(bearing)

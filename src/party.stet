@@ -4,14 +4,13 @@ import ./crayon { Sheet }
 import ./family { Cousin }
 import ./figure
 import ./flipbook { Cel }
-import ./geometry { Spot }
 import ./hiding
 import ./pose { Pose }
 import ./resting
 import ./rota { Corner }
 import ./route { Route }
 import ./sofa { Sofa, faces_viewer }
-import ./tower
+import ./tower { layer_over }
 import ./upholstery { Upholstery }
 
 // `cousins` is in the order of their corners.
@@ -19,13 +18,6 @@ pub data Party { route: Route, upholstery: Upholstery, blanket: Blanket, cousins
 
 // Something that stands beside the sofa.
 data Neighbor { cel: Cel, depth: F64, is_in_front: Bool }
-
-// The layer of the nearest tread under any of these spots, so that their own treads don't hide
-// them.
-fn layer_over(spots: [Spot]) -> Int {
-  layers = spots.map(at => tower.tread_layer(tower.tread_at(tower.bearing_of(at, 0.0))))
-  layers.max() else panic("there are no spots")
-}
 
 // Whether a corner's cousin is nearer than the sofa. The outer two stand partly beside it.
 fn stands_in_front(couch: Sofa, corner: Corner) -> Bool {
@@ -74,8 +66,12 @@ fn Party.tail(
   frame: Int,
 ) -> Neighbor {
   @blanket.draw_tail(edit sheet, couch, corner, spread, frame)
+
+  // Higher treads may hide the hem, as they really would.
+  floor = tower.floor_under(couch.corner(corner), couch.bearing)
+  low_hem = blanket.hem(couch, corner, frame).filter(at => at.z < floor.z)
   Neighbor {
-    cel: Cel { layer: layer_over(blanket.hem(couch, corner, frame)), marks: sheet.marks },
+    cel: Cel { layer: layer_over(low_hem + [floor]), marks: sheet.marks },
     depth: couch.corner(corner).y - 0.25,
     is_in_front: shows_a_side(couch, corner),
   }

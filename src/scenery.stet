@@ -81,8 +81,8 @@ pub fn draw_wall(edit sheet: Sheet, home: House, storey: Int) {
   }
 }
 
-// Returns the middle of the window's sill.
-pub fn window_sill(storey: Int) -> Point { on_wall(storey, 222.0, 2.45) }
+// The middle of the window's sill.
+pub fn window_sill(storey: Int) -> Point { on_wall(storey, 222.0, 2.5) }
 
 pub fn draw_window(edit sheet: Sheet, home: House, storey: Int) {
   sill = window_sill(storey)
@@ -174,8 +174,8 @@ pub fn draw_pillar(edit sheet: Sheet, home: House, storey: Int) {
   }
 }
 
-const carpet_from = 0.85
-const carpet_to = 2.3
+pub const carpet_from = 0.85
+pub const carpet_to = 2.3
 const tread_thickness = 0.25
 
 fn tread_edges(tread: Int) -> (F64, F64) {

@@ -59,7 +59,8 @@ pub fn scroll_to(bearing: F64) -> Int { 730 + geometry.nearest(ramp(bearing) * p
 
 // Layers, from back to front. The far treads come between the wall and the pillar, and the near
 // ones between the pillar and the curtains.
-pub const wall_layer = 0
+pub const wallpaper_layer = -1
+pub const wall_layer = 0  // For what hangs on it.
 pub const pillar_layer = 7
 pub const curtain_layer = 14
 pub const words_layer = 15
@@ -68,6 +69,13 @@ pub fn tread_layer(tread: Int) -> Int {
   place = tread.floor_mod(treads_per_storey)
   from_front = min(place, treads_per_storey - 1 - place)
   if from_front < 6 { 13 - from_front } else { 12 - from_front }
+}
+
+// The layer of the nearest tread under any of these spots, so that their own treads don't hide
+// them.
+pub fn layer_over(spots: [Spot]) -> Int {
+  layers = spots.map(at => tread_layer(tread_at(bearing_of(at, 0.0))))
+  layers.max() else panic("there are no spots")
 }
 
 test "nearer treads are in later layers, and the pillar stands between the two halves" {
