@@ -174,7 +174,7 @@ pub fn draw_pillar(edit sheet: Sheet, home: House, storey: Int) {
   }
 }
 
-pub const carpet_from = 0.85
+pub const carpet_from = 0.72
 pub const carpet_to = 2.3
 const tread_thickness = 0.25
 
