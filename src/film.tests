@@ -1,5 +1,6 @@
 import ./geometry { Point }
 import ./samples
+import ./sofa
 
 // The scenery that's on the page in a frame, as it lies on the page.
 fn visible_scenery(film: Film, number: Int) -> List<(crayon.Ink, Point)> {
@@ -62,6 +63,65 @@ test "the helper's corner and the space under it are drawn over, in every frame"
       for step in 0..=6 {
         expect crayon.hides(screens, tower.project(floor.mix(top, F64(step) / 6.0)))
       }
+    }
+  }
+}
+
+// The corner is drawn over the blanket only when it's at the back, where the sofa itself hides it.
+test "the sofa's own corner never shows through what's hiding it" {
+  set_time_limit(120s)
+  var film = Film(1)
+  film.party.route = each(samples.every_route())
+  film.party.upholstery.color = 0x0000ff
+  shades = [
+    0x0000ff,
+    colors.mix(0x0000ff, colors.black, 14),
+    colors.mix(0x0000ff, colors.paper, 30),
+  ]
+  var backdrops = film.backdrops(film.frame(0).scroll, film.frame(frames).scroll)
+  for edit backdrop in backdrops { backdrop.marks.retain(mark => mark.ink.fill is not none) }
+
+  for number in 0..frames {
+    (couch, corner) = (film.party.route.sofa(number), film.party.route.rota.resting(number))
+    sides = [couch.along * corner.along, couch.out * corner.out, -couch.top]
+    if not sides.any(side => sofa.faces_viewer(side)) { continue }
+
+    // This is a little way into the sofa, so that it's not on the very edge of the drawing.
+    at = tower.project(couch.corner(corner).mix(couch.at(0.0, 0.0, 0.3), 0.04))
+    marks = flipbook.flatten(backdrops, film.frame(number).cels, number).flat_map(cel => cel.marks)
+    top = marks.last_where(mark => mark.ink.fill is not none and geometry.encloses(mark.points, at))
+      else panic("nothing is drawn at the corner")
+    expect shades.all(shade => not is_filled_with(top, shade, :hard))
+  }
+}
+
+// The top left and the bottom right of a cel, on the page.
+fn extent(cel: Cel, scroll: Int) -> (Point, Point) {
+  points = cel.marks.flat_map(mark => mark.points).map(at => at + point(0.0, F64(scroll)))
+  var least = points[0], most = points[0]
+  for at in points { (least, most) = (least.min(at), most.max(at)) }
+  (least, most)
+}
+
+// So going back to the first frame looks just like climbing on, apart from how the crayon trembles.
+test "the frame that would follow the last one has everything where the first has it" (seed: Int) {
+  film = Film(seed)
+  (first, next) = (film.frame(0), film.frame(frames))
+  expect first.cels.map(cel => cel.layer) == next.cels.map(cel => cel.layer)
+  for i, cel in first.cels {
+    (was, now) = (extent(cel, first.scroll), extent(next.cels[i], next.scroll))
+    expect (was.0 - now.0).max_abs_component() < 18.0 and (was.1 - now.1).max_abs_component() < 18.0
+  }
+}
+
+test "neighboring seeds make different houses, families and sofas" {
+  films = List.filled_by(40, seed => Film(seed))
+  for i, film in films {
+    expect film == Film(i)
+    for other in films[..i] {
+      expect film.home != other.home and film.party.cousins != other.party.cousins
+      expect (film.party.upholstery, film.party.route.length, film.party.blanket)
+        != (other.party.upholstery, other.party.route.length, other.party.blanket)
     }
   }
 }

@@ -53,7 +53,9 @@ test "a carrier's head and body clear the tower, the sofa and the obstacles" {
       expect tower.pillar_radius < tower.radius_of(at) - radius
       expect tower.radius_of(at) + radius < tower.wall_radius
       expect at.z > tower.floor_under(at, couch.bearing).z
-      expect Obstacle(route.mishap(shift), shift).clearance(at) > radius
+      for storey in shift - 1..=shift + 1 {
+        expect Obstacle(route.mishap(storey), storey).clearance(at) > radius
+      }
 
       // A cheek may be squashed against the upholstery.
       expect distance_from(couch, at) > radius / 2.0
