@@ -53,6 +53,11 @@ const line_height = 30.0
 // A name or a speech bubble. `reach` is half its width and height.
 data Tag { text: Text, is_speech: Bool, color: Color, head: Point, center: Point, reach: Point }
 
+fn Tag.is_over(self, head: Point) -> Bool {
+  offset = (head - @center).abs()
+  offset.x < @reach.x + 14.0 and offset.y < @reach.y + 14.0
+}
+
 // How far to move something at `offset` from another, so that they're `room` apart.
 fn shove(offset: Point, room: Point) -> Point {
   scaled = offset / room
@@ -97,6 +102,13 @@ fn tags_in(party: Party, frame: Int) -> List<Tag> {
   }
 
   spread_out(edit tags, sofa)
+
+  // In a crowd the nudges can cancel out, and leave a tag on a face.
+  heads = tags.map(tag => tag.head)
+  for edit tag in tags {
+    while heads.any(head => tag.is_over(head)) { tag.center.y -= 4.0 }
+  }
+
   tags
 }
 

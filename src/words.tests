@@ -22,10 +22,9 @@ test "there's a crayon letter for every name and every thanks" (seed: Int) {
   }
 }
 
-test "tags stay on the page, and off the faces" (seed: Int, frame: u16) {
-  party = Film(seed).party
-  scroll = F64(tower.scroll_to(party.route.bearing(Int(frame))))
-  tags = tags_in(party, Int(frame))
+fn check_tags(party: Party, frame: Int) {
+  scroll = F64(tower.scroll_to(party.route.bearing(frame)))
+  tags = tags_in(party, frame)
   for tag in tags {
     expect tag.reach.x < tag.center.x < F64(flipbook.width) - tag.reach.x
     expect 80.0 + tag.reach.y < tag.center.y + scroll < 1070.0 - tag.reach.y
@@ -34,4 +33,14 @@ test "tags stay on the page, and off the faces" (seed: Int, frame: u16) {
       expect offset.x > tag.reach.x or offset.y > tag.reach.y
     }
   }
+}
+
+test "tags stay on the page, and off the faces" (seed: Int, frame: u16) {
+  check_tags(Film(seed).party, Int(frame))
+}
+
+// A tag lands on a face in few frames, so random ones seldom show it.
+test "tags stay off the faces all through a film" {
+  party = Film(each(0..12)).party
+  for frame in 0..rota.frames { check_tags(party, frame) }
 }
