@@ -217,10 +217,11 @@ fn draw_place(edit sheet: Sheet, keepsake: Keepsake, at: Point, color: Color?, n
 }
 
 // Something on the wall that has room for five.
-pub fn Evidence.draw_keepsake(self, edit sheet: Sheet, cousins: [Cousin], storey: Int) {
+pub fn Evidence.draw_keepsake(self, edit sheet: Sheet, party: Party, storey: Int) {
   if storey % 2 == @cat_storey { return }
   keepsake = @keepsakes[storey / 2]
-  center = scenery.on_wall(storey, 218.0, 1.45)
+  has_curtain_on_left = party.route.rota.rider(storey) is :lower_outer
+  center = scenery.on_wall(storey, if has_curtain_on_left { 138.0 } else { 218.0 }, 1.45)
   (left, right) = (center.x - 88.0, center.x + 88.0)
   match keepsake {
     :portrait | :heights => {
@@ -234,7 +235,7 @@ pub fn Evidence.draw_keepsake(self, edit sheet: Sheet, cousins: [Cousin], storey
       sheet.line([point(left, center.y + 30.0), point(right, center.y + 30.0)], colors.brown, 9)
   }
 
-  var owners: List<Color?> = cousins.map(cousin => some(cousin.color))
+  var owners: List<Color?> = party.cousins.map(cousin => some(cousin.color))
   owners.insert(@fifth_place, none)
   for i, owner in owners {
     draw_place(edit sheet, keepsake, center + point(F64(i - 2) * 33.0, 0.0), owner, i)

@@ -167,6 +167,7 @@ fn draw_face(edit sheet: Sheet, face: Canvas, mood: Mood, has_glasses: Bool) {
   }
 
   for x in [-0.33, 0.33] {
+    if has_glasses or mood is :alarmed { sheet.dot(face.at(x, -0.1), colors.paper, 17) }
     match mood {
       :cheerful => sheet.dot(face.at(x, -0.08), colors.black, 6)
       :alarmed => sheet.dot(face.at(x, -0.12), colors.black, 9)

@@ -83,7 +83,7 @@ fn Film.draw_piece(self, edit sheet: Sheet, piece: Piece, storey: Int) {
     :wall => scenery.draw_wall(edit sheet, @home, storey)
     :hangings => {
       scenery.draw_window(edit sheet, @home, storey)
-      @evidence.draw_keepsake(edit sheet, @party.cousins, storey)
+      @evidence.draw_keepsake(edit sheet, @party, storey)
     }
     :pillar => scenery.draw_pillar(edit sheet, @home, storey)
     :curtain => if hiding.curtain(@party.route, storey) is some(panel) {

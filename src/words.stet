@@ -64,14 +64,14 @@ fn shove(offset: Point, room: Point) -> Point {
   scaled.normalize_or_zero() * max(1.15 - scaled.length(), 0.0) * room
 }
 
-// Nudges the tags off each other, the faces and the sofa, and keeps them on the page.
+// Nudges the tags off each other, the cousins and the sofa, and keeps them on the page.
 fn spread_out(edit tags: [Tag], sofa: Point) {
   for _ in 0..30 {
     for i in 0..tags.size {
       (center, reach) = (tags[i].center, tags[i].reach)
       var push = shove(center - sofa, reach + 80.0)
       for j, other in tags {
-        push += shove(center - other.head - point(0.0, 30.0), reach + point(42.0, 72.0))
+        push += shove(center - other.head - point(0.0, 68.0), reach + point(40.0, 108.0))
         if j != i {
           push += shove(center - other.center, reach + other.reach + 5.0)
         }
