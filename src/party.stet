@@ -55,8 +55,7 @@ fn in_order(take couch: Cel, take neighbors: List<Neighbor>) -> List<Cel> {
   behind + [couch] + in_front
 }
 
-// The tail of the blanket at a corner. It's in front if either of the sides that meet there is
-// seen.
+// The tail of the blanket at a corner.
 fn Party.tail(
   self,
   take sheet: Sheet,
@@ -70,15 +69,23 @@ fn Party.tail(
   // Higher treads may hide the hem, as they really would.
   floor = tower.floor_under(couch.corner(corner), couch.bearing)
   low_hem = blanket.hem(couch, corner, frame).filter(at => at.z < floor.z)
+  var layer = layer_over(low_hem + [floor])
+
+  // Left of the pillar and behind it, the back of the corner's own tread is in front of the hem.
+  if corner.out < 0.0 and floor.x < 0.0 and floor.y < 0.0 { layer -= 1 }
   Neighbor {
-    cel: Cel { layer: layer_over(low_hem + [floor]), marks: sheet.marks },
+    cel: Cel { layer, marks: sheet.marks },
     depth: couch.corner(corner).y - 0.25,
-    is_in_front: shows_a_side(couch, corner),
+    is_in_front: hangs_in_front(couch, corner),
   }
 }
 
-fn shows_a_side(couch: Sofa, corner: Corner) -> Bool {
-  faces_viewer(couch.along * corner.along) or faces_viewer(couch.out * corner.out)
+// A tail is drawn over the sofa if either of the sides that meet at its corner can be seen. But
+// where the last corner comes out from behind the pillar, that would put it over nearer treads too.
+fn hangs_in_front(couch: Sofa, corner: Corner) -> Bool {
+  if faces_viewer(couch.along * corner.along) { return true }
+  faces_viewer(couch.out * corner.out)
+    and not (corner is :lower_inner and couch.corner(corner).x < 0.0)
 }
 
 // Draws the sofa, with the blanket on it, and the rider if they're aboard. `spreads` is by corner.
@@ -97,10 +104,10 @@ fn Party.draw_sofa(self, edit sheet: Sheet, frame: Int, rider: Cousin, rest: Pos
     if not is_riding and resting.is_aboard(frame) { figure.draw(edit cushions, rider, rest, frame) }
   })
 
-  // From underneath, even the farthest corner can be seen.
-  if faces_viewer(couch.top) { return }
+  // A corner may be in sight even though its tail hangs behind the sofa.
   for i, corner in Corner.all {
-    if spreads[i] == 1.0 and not shows_a_side(couch, corner) {
+    is_in_sight = faces_viewer(couch.out * corner.out) or not faces_viewer(couch.top)
+    if spreads[i] == 1.0 and is_in_sight and not hangs_in_front(couch, corner) {
       @blanket.draw_tuck(edit sheet, couch, corner, frame)
     }
   }
