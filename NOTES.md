@@ -17,3 +17,14 @@
    slide.
 6. Nobody can see where the loop joins.
 7. A seed always makes the same film, and another seed makes another.
+
+## Other rules that a viewer would notice
+- Each cousin has a corner of their own. The helper takes the corner of whoever is resting.
+- The loop is four storeys. On each, one cousin rides, there's one mishap (a low beam, a clock,
+  clutter or marbles), and the cousins change places at the front.
+- On each storey they pause with the helper's corner behind the pillar or a curtain, and the rider
+  lifts the blanket right off.
+- The near flight of stairs is only sketched until the cousins reach it, so that it doesn't hide them.
+- Faces are always drawn toward the viewer, and some letters are backward, on purpose.
+- Every seed has the dents, the scribbled name and the cat, and two of four keepsakes.
+- There's no sound.
