@@ -1,5 +1,4 @@
 // Poses the cousin who isn't carrying: riding, climbing on and off, and thanking the gap.
-import arrays
 import ./family { Cousin }
 import ./gait { Foot }
 import ./geometry { Spot, cos, ease, level, sin, up }
@@ -9,6 +8,8 @@ import ./rota { climb_beat, shift_frames, stop_beat, swap_beat, thanks_beat }
 import ./route { Route }
 import ./sofa { Sofa, arm_height, seat_height }
 
+fn both<T, R>(pair: [T; 2], f: fn(T) -> R) -> [R; 2] { [f(pair[0]), f(pair[1])] }
+
 fn dangling(at: Spot) -> Foot { Foot { at, is_planted: false } }
 
 // A pose between two others. It rises by its own share, so that it can go up before it goes across.
@@ -17,11 +18,8 @@ fn blend(from: Pose, to: Pose, across: F64, upward: F64) -> Pose {
     hips: between(from.hips, to.hips, across, upward),
     spine: from.spine.mix(to.spine, across).normalize_or_zero(),
     facing: level(from.facing.mix(to.facing, across)),
-    hands: arrays.map([0, 1], i => between(from.hands[i], to.hands[i], across, upward)),
-    feet: arrays.map(
-      [0, 1],
-      i => dangling(between(from.feet[i].at, to.feet[i].at, across, upward)),
-    ),
+    hands: both([0, 1], i => between(from.hands[i], to.hands[i], across, upward)),
+    feet: both([0, 1], i => dangling(between(from.feet[i].at, to.feet[i].at, across, upward))),
     mood: if across < 0.5 { from.mood } else { to.mood },
   }
 }
@@ -55,7 +53,7 @@ fn sitting(couch: Sofa, cousin: Cousin, frame: Int) -> Pose {
     spine,
     facing: level(couch.out),
     hands: [neck + left, neck + right],
-    feet: arrays.map(
+    feet: both(
       [1.0, -1.0],
       side => dangling(
         couch.at(side * 0.11, 0.44 + side * swing * 0.04, 0.07 + side * swing * 0.05)
@@ -72,7 +70,7 @@ fn lying(couch: Sofa, cousin: Cousin) -> Pose {
     spine: (couch.along + couch.top * 0.16).normalize_or_zero(),
     facing: level(couch.out),
     hands: [couch.at(-0.05, 0.2, seat_height + 0.22), couch.at(0.12, 0.44, 0.14)],
-    feet: arrays.map([0.02, 0.22], out => dangling(couch.at(feet_end, out, arm_height + 0.02))),
+    feet: both([0.02, 0.22], out => dangling(couch.at(feet_end, out, arm_height + 0.02))),
     mood: if cousin.pastime is :dozing { :asleep } else { :alarmed },
   }
 }
@@ -114,7 +112,7 @@ fn perched(couch: Sofa, cousin: Cousin) -> Pose {
       couch.at(along - end * 0.25, -0.28, sofa.back_height - 0.1),
       couch.at(along, 0.3, arm_height),
     ],
-    feet: arrays.map([0.0, 0.2], out => dangling(couch.at(along, out, arm_height))),
+    feet: both([0.0, 0.2], out => dangling(couch.at(along, out, arm_height))),
     mood: :straining,
   }
 }
