@@ -87,10 +87,11 @@ fn Writer.document(self) -> Text {
     <title>Who Has the Other Corner</title>
     <style>{styles}</style>
     {paper_grain()}
-    <svg width="{width}" height="{height}">
+    <clipPath id="page"><rect width="{width}" height="{height}"/></clipPath>
+    <g clip-path="url(#page)">
     <rect width="{width}" height="{height}" fill="{css(colors.paper)}"/>
     {@body}
-    </svg></svg>
+    </g></svg>
 
     """
 }
