@@ -91,17 +91,19 @@ fn hangs_in_front(couch: Sofa, corner: Corner) -> Bool {
 // Draws the sofa, with the blanket on it, and the rider if they're aboard. `spreads` is by corner.
 fn Party.draw_sofa(self, edit sheet: Sheet, frame: Int, rider: Cousin, rest: Pose, spreads: [F64]) {
   couch = @route.sofa(frame)
-  is_riding = @route.rota.duty(rider.corner, frame) is :riding
+  is_tucked_in = resting.is_tucked_in(frame)
   airing = hiding.airing(@route, frame)
   @upholstery.draw(edit sheet, couch, (edit cushions) => {
     for i, corner in Corner.all {
       @blanket.draw_train(edit cushions, couch, corner, spreads[i], frame)
     }
 
-    if is_riding { figure.draw(edit cushions, rider, rest, frame) }
+    if is_tucked_in { figure.draw(edit cushions, rider, rest, frame) }
     @blanket.draw_middle(edit cushions, couch, rest.hands, airing, frame)
-    if is_riding and airing == 0.0 { figure.draw_pastime(edit cushions, rider, rest, frame) }
-    if not is_riding and resting.is_aboard(frame) { figure.draw(edit cushions, rider, rest, frame) }
+    if is_tucked_in and airing == 0.0 { figure.draw_pastime(edit cushions, rider, rest, frame) }
+    if not is_tucked_in and resting.is_aboard(frame) {
+      figure.draw(edit cushions, rider, rest, frame)
+    }
   })
 
   // A corner may be in sight even though its tail hangs behind the sofa.

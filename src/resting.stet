@@ -155,6 +155,10 @@ fn height_climbed(frame: Int) -> F64 {
 
 pub fn is_aboard(frame: Int) -> Bool { height_climbed(frame) >= 0.5 }
 
+// The rider gets under the blanket a little before the shift ends, so that nothing changes all at
+// once where the loop joins.
+pub fn is_tucked_in(frame: Int) -> Bool { height_climbed(frame) >= 0.85 }
+
 pub fn resting(route: Route, cousin: Cousin, frame: Int) -> Pose {
   climbed = height_climbed(frame)
   if climbed == 0.0 { return standing_by(route, cousin, frame) }

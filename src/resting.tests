@@ -52,3 +52,5 @@ test "a cousin bows to the gap, with a foot on the stairs" {
     expect body.feet.any(foot => foot.is_planted)
   }
 }
+
+expect is_tucked_in(rota.frames - 1) and is_tucked_in(0)
