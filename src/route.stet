@@ -2,7 +2,7 @@
 import random
 import ./geometry { ease, sin }
 import ./house
-import ./rota { Corner, Rota }
+import ./rota { Beat, Corner, Rota }
 import ./sofa { Hold, Sofa }
 
 // Each shift has one, at this bearing. The sofa gets stuck there for `delay` frames.
@@ -47,10 +47,18 @@ pub fn choose(edit rng: random.Rng) -> Route {
 
 pub fn Route.mishap(self, shift: Int) -> Mishap { @mishaps[Int(@rota.rider(shift))] }
 
+// One shift's climb. It's the same on whichever storey it happens, so it's worked out on the
+// lowest.
+pub data Flight { length: sofa.Length, helper: Corner, mishap: Mishap }
+
+pub fn Route.flight(self, shift: Int) -> Flight {
+  Flight { length: @length, helper: @rota.rider(shift), mishap: @mishap(shift) }
+}
+
 data Stop { bearing: F64, frames: F64 }
 
-fn Route.stops(self, shift: Int) -> List<Stop> {
-  mishap = @mishap(shift)
+fn Flight.stops(self) -> List<Stop> {
+  mishap = @mishap
   trouble: List<Stop> = if mishap is :slip {
     [
       Stop { bearing: mishap.bearing + 22.0, frames: 1.0 },
@@ -60,7 +68,7 @@ fn Route.stops(self, shift: Int) -> List<Stop> {
     [Stop { bearing: mishap.bearing, frames: mishap.delay }]
   }
 
-  breather = Stop { bearing: breather_bearing(@rota.rider(shift)), frames: breather_frames }
+  breather = Stop { bearing: breather_bearing(@helper), frames: breather_frames }
   end = Stop { bearing: start_bearing + 360.0, frames: 0.0 }
   if breather.bearing < mishap.bearing {
     [breather] + trouble + [end]
@@ -83,9 +91,9 @@ fn share_walked(time: F64, frames: F64) -> F64 {
   (time - run_up / 2.0) / cruise
 }
 
-// How far round the sofa is, from the bottom of this frame's storey.
-fn Route.progress(self, frame: Int) -> F64 {
-  stops = @stops(rota.shift_of(frame))
+// How far round the sofa is, from the bottom of the storey.
+fn Flight.progress(self, beat: Beat) -> F64 {
+  stops = @stops()
   var distance = 0.0, walking = F64(rota.stop_beat), from = start_bearing
   for stop in stops {
     distance += (stop.bearing - from).abs()
@@ -93,7 +101,7 @@ fn Route.progress(self, frame: Int) -> F64 {
     from = stop.bearing
   }
 
-  var time = F64(rota.beat_of(frame)), bearing = start_bearing
+  var time = F64(beat), bearing = start_bearing
   for stop in stops {
     frames = run_up + walking * (stop.bearing - bearing).abs() / distance
     if time < frames {
@@ -108,6 +116,10 @@ fn Route.progress(self, frame: Int) -> F64 {
   bearing
 }
 
+fn Route.progress(self, frame: Int) -> F64 {
+  @flight(rota.shift_of(frame)).progress(rota.beat_of(frame))
+}
+
 pub fn Route.bearing(self, frame: Int) -> F64 {
   F64(rota.shift_of(frame)) * 360.0 + @progress(frame)
 }
@@ -116,30 +128,32 @@ pub fn Route.is_at_breather(self, frame: Int) -> Bool {
   (@progress(frame) - breather_bearing(@rota.rider(rota.shift_of(frame)))).abs() < 4.0
 }
 
-// How deep the cousins are in this shift's mishap, from 0 to 1.
-pub fn Route.trouble(self, frame: Int) -> F64 {
-  mishap = @mishap(rota.shift_of(frame))
-  distance = (@progress(frame) - mishap.bearing).abs()
-  if mishap is :slip { ease(21.0, 0.0, distance) } else { ease(74.0, 46.0, distance) }
+fn Mishap.trouble(self, progress: F64) -> F64 {
+  distance = (progress - @bearing).abs()
+  if self is :slip { ease(21.0, 0.0, distance) } else { ease(74.0, 46.0, distance) }
 }
 
-fn Route.hold(self, frame: Int) -> Hold {
-  progress = @progress(frame)
-  beat = F64(rota.beat_of(frame))
+// How deep the cousins are in this shift's mishap, from 0 to 1.
+pub fn Route.trouble(self, frame: Int) -> F64 {
+  @mishap(rota.shift_of(frame)).trouble(@progress(frame))
+}
+
+fn Flight.hold(self, beat: Beat) -> Hold {
+  progress = @progress(beat)
 
   // The sofa lurches as it goes, and quivers even when it's stopped.
   var hold = Hold {
-    bearing: @bearing(frame),
+    bearing: progress,
     radius: 1.3,
-    lift: 0.64 + 0.025 * sin(progress * 24.0) + 0.008 * sin(beat * 60.0),
+    lift: 0.64 + 0.025 * sin(progress * 24.0) + 0.008 * sin(F64(beat) * 60.0),
     yaw: 4.0 * sin(progress * 4.0 - 32.0),
     pitch: 28.0 + 3.0 * sin(progress * 7.0 + 180.0),
     roll: 4.0 * sin(progress * 9.0 - 72.0),
   }
 
-  trouble = @trouble(frame)
-  jiggle = sin(beat * 45.0)
-  match @mishap(rota.shift_of(frame)) {
+  trouble = @mishap.trouble(progress)
+  jiggle = sin(F64(beat) * 45.0)
+  match @mishap {
     :duck => {
       hold.lift -= 0.14 * trouble
       hold.pitch += 2.0 * trouble
@@ -162,4 +176,9 @@ fn Route.hold(self, frame: Int) -> Hold {
   hold
 }
 
-pub fn Route.sofa(self, frame: Int) -> Sofa { Sofa(@length, @hold(frame)) }
+pub fn Flight.sofa(self, beat: Beat) -> Sofa { Sofa(@length, @hold(beat)) }
+
+pub fn Route.sofa(self, frame: Int) -> Sofa {
+  shift = rota.shift_of(frame)
+  @flight(shift).sofa(rota.beat_of(frame)).raised(shift)
+}

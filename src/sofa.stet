@@ -39,6 +39,15 @@ pub fn Sofa.new(length: Length, hold: Hold) -> Sofa {
   Sofa { length, bearing: hold.bearing, origin, along, out, top }
 }
 
+// The same sofa, held in the same way, some storeys higher.
+pub fn Sofa.raised(self, storeys: Int) -> Sofa {
+  Sofa {
+    ..self,
+    bearing: @bearing + F64(storeys) * 360.0,
+    origin: spot(@origin.x, @origin.y, @origin.z + F64(storeys) * tower.storey_height),
+  }
+}
+
 // Where a part of the sofa is in the tower.
 pub fn Sofa.at(self, along: F64, out: F64, height: F64) -> Spot {
   @origin + @along * along + @out * out + @top * height
