@@ -42,12 +42,17 @@ test "the sofa waits while the cousins change places" {
   }
 }
 
-test "a seed chooses only the shifts that the other tests try" (seed: Int) {
+test "a seed chooses only the changeovers that the other tests try" (seed: Int) {
   var rng = random.new(seed)
   chosen = choose(edit rng)
-  for corner in 0..4 {
-    expect every_route().any(route => route.mishaps[corner] == chosen.mishaps[corner])
-  }
-
+  expect samples.possible_routes().has(chosen)
+  tried = every_route().flat_map(route => samples.features(route))
+  expect samples.features(chosen).all(feature => tried.has(feature))
   expect Mishap.all.all(mishap => chosen.mishaps.has(mishap))
+}
+
+test "the other tests try all twelve changeovers, each of them where the loop joins too" {
+  (from, to) = (each(Corner.all), each(Corner.all))
+  expect every_route().any(route => route.rota.order[3] == from and route.rota.order[0] == to)
+    == (from != to)
 }
