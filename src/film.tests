@@ -1,6 +1,28 @@
 import ./geometry { Point }
 import ./samples
 import ./sofa
+import ./viewer
+
+type FrameNumber = Int where 0 <= it < frames
+
+// Most tests look at marks. This is what makes those count for the picture that's written.
+test "a still shows the frame's marks in order, with solid fills" (seed: Int, number: FrameNumber) {
+  film = Film(seed)
+  frame = film.frame(number)
+
+  // This has all the scenery, so that none can have been left out as out of view by mistake.
+  cels = flipbook.flatten(film.backdrops(-2000, 6000), frame.cels, number)
+  drawn = viewer.on_page(cels.flat_map(cel => cel.marks), frame.scroll)
+    + viewer.on_page(film.captions(flipbook.tracing_in(number)), 0)
+  wanted = drawn.filter(mark => reaches_page(mark))
+  seen = viewer.read_still(film.still(number)).filter(mark => reaches_page(mark))
+  expect seen.size == wanted.size
+  for i, mark in seen { expect mark == wanted[i] }
+}
+
+fn reaches_page(mark: Mark) -> Bool {
+  mark.points.any(at => at.y > 0.0) and mark.points.any(at => at.y < F64(flipbook.height))
+}
 
 // The scenery that's on the page in a frame, as it lies on the page.
 fn visible_scenery(film: Film, number: Int) -> List<(crayon.Ink, Point)> {

@@ -12,6 +12,13 @@ test "a frame is the same whether it's printed or saved" with scenarios {
   })
 }
 
+test "the frame that's printed is the one that was asked for" with scenarios {
+  (seed, frame) = each((-3, 959), (8, 203))
+  with_tool(() => {
+    expect run_command("--seed {seed} --frame {frame}").stdout == Film(seed).still(frame)
+  })
+}
+
 test "frames go on for ever, by repeating the loop" with scenarios {
   with_tool(() => {
     expect run_command("--frame 963") == run_command("--frame 3")

@@ -54,7 +54,28 @@ def picture(document, seconds):
     ]
 
 
+def check_is_plain(element):
+    """Refuses whatever `showing` would overlook, such as a group that fades or a loop that stops."""
+    tag, attributes = element.tag.removeprefix(SVG), set(element.attrib)
+    if tag == "g":
+        assert attributes <= {"display", "transform", "clip-path"}, attributes
+        assert "display" not in attributes or element.find(SVG + "animate") is not None
+    elif tag in ["animate", "animateTransform"]:
+        timing = {"values", "keyTimes", "dur"}
+        rest = {name: element.get(name) for name in attributes - timing}
+        slide = {"attributeName": "transform", "type": "translate"}
+        what = {"attributeName": "display"} if tag == "animate" else slide
+        assert rest == {**what, "calcMode": "discrete", "repeatCount": "indefinite"}, rest
+    elif tag == "path":
+        assert attributes == {"class", "d"} or element.get("fill") == "url(#grain)", attributes
+    else:
+        assert tag == "rect", tag
+    for child in element:
+        check_is_plain(child)
+
+
 film = draw()
+check_is_plain(film.find(SVG + "g"))
 for frame in [0, 1, 2, 137, 216, 500, 777, FRAMES - 1, FRAMES, FRAMES + 1]:
     still = picture(draw("--frame", str(frame)), 0)
     assert len(still) > 300, f"frame {frame} is nearly blank"
