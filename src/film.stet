@@ -124,7 +124,7 @@ fn Film.storey(self, storey: Int, tracing: Int) -> List<Backdrop> {
 }
 
 // All the scenery that comes into view between two scrolls.
-fn Film.backdrops(self, least_scroll: Int, most_scroll: Int) -> List<Backdrop> {
+pub fn Film.backdrops(self, least_scroll: Int, most_scroll: Int) -> List<Backdrop> {
   var backdrops = List<Backdrop>()
   for tracing in 0..flipbook.tracings {
     for storey in -2..=tower.storeys + 1 { backdrops.append(@storey(storey, tracing)) }
@@ -134,7 +134,7 @@ fn Film.backdrops(self, least_scroll: Int, most_scroll: Int) -> List<Backdrop> {
   backdrops
 }
 
-fn Film.frame(self, number: Int) -> Frame {
+pub fn Film.frame(self, number: Int) -> Frame {
   var cats = @sheet(number, 0), tags = @sheet(number, 1)
   @evidence.draw_cats(edit cats, @party, number)
   words.draw(edit tags, @party, number)
@@ -147,7 +147,7 @@ fn Film.frame(self, number: Int) -> Frame {
   Frame { scroll: tower.scroll_to(@party.route.bearing(number)), cels }
 }
 
-fn Film.captions(self, tracing: Int) -> List<Mark> {
+pub fn Film.captions(self, tracing: Int) -> List<Mark> {
   var sheet = @sheet(-100, tracing)
   sheet.cover(rectangle(-9.0, -9.0, 909.0, 78.0), colors.paper)
   letters.write(edit sheet, "WHO HAS THE OTHER CORNER", point(450.0, 40.0), 38.0, colors.red, 6)

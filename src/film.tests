@@ -1,7 +1,7 @@
 import ./geometry { Point }
-import ./samples
 import ./sofa
 import ./viewer
+import ./watching { is_filled_with }
 
 type FrameNumber = Int where 0 <= it < frames
 
@@ -44,17 +44,11 @@ test "the tower at the top of the loop is the tower at the bottom" {
   for i, (ink, at) in first { expect next[i].0 == ink and (next[i].1 - at).length() < 1e-6 }
 }
 
-// The colors that a crayon leaves under a solid shape.
-fn is_filled_with(mark: Mark, color: colors.Color, pressure: crayon.Pressure) -> Bool {
-  mark.ink.fill == colors.mix(colors.paper, color, pressure.smudge)
-}
-
 // This looks at the marks of the finished frames, and doesn't ask the hiding module where the gap
 // is.
 test "the helper's corner and the space under it are drawn over, in every frame" {
   set_time_limit(120s)
-  var film = Film(1)
-  film.party.route = each(samples.every_route())
+  var film = each(watching.every_film())
 
   // With colors that nothing else has, the three things that may hide the helper can be picked out.
   (film.party.blanket.color, film.home.pillar, film.home.curtains) = (0xff00ff, 0x00ffff, 0x00ff00)
@@ -92,8 +86,7 @@ test "the helper's corner and the space under it are drawn over, in every frame"
 // The corner is drawn over the blanket only when it's at the back, where the sofa itself hides it.
 test "the sofa's own corner never shows through what's hiding it" {
   set_time_limit(120s)
-  var film = Film(1)
-  film.party.route = each(samples.every_route())
+  var film = each(watching.every_film())
   film.party.upholstery.color = 0x0000ff
   shades = [
     0x0000ff,

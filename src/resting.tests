@@ -41,6 +41,17 @@ test "whoever rests has no hand on their corner, and clears the tower and the ob
   }
 }
 
+test "the rider is on the cushions all the way up" {
+  route = each(every_route())
+  for cousin in every_cousin() {
+    for frame in 0..rota.frames {
+      if route.rota.duty(cousin.corner, frame) != :riding { continue }
+      hips = route.sofa(frame).measure(resting(route, cousin, frame).hips)
+      expect hips.x.abs() < 0.3 and hips.y.abs() < 0.15 and 0.0 < hips.z - seat_height < 0.11
+    }
+  }
+}
+
 test "a cousin bows to the gap, with a foot on the stairs" {
   route = each(every_route())
   for cousin in every_cousin() {
