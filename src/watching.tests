@@ -4,6 +4,7 @@ import ./crayon { Mark }
 import ./film { Film }
 import ./flipbook { Backdrop }
 import ./geometry { Point, point }
+import ./letters
 import ./rota
 import ./samples
 
@@ -53,4 +54,46 @@ pub fn middle(mark: Mark) -> Point {
 // Whether nothing solid is drawn over the middle of a mark.
 pub fn is_in_sight(marks: [Mark], index: Int) -> Bool {
   not crayon.hides(marks[index + 1..], middle(marks[index]))
+}
+
+// Some words that were found among marks. `end` is the index just after their last stroke.
+pub data Writing { center: Point, end: Int }
+
+// Looks for a line of capitals, by its strokes. Two writings of it only differ by their trembling.
+pub fn find_writing(marks: [Mark], words: Str, height: F64) -> Writing? {
+  var sheet = crayon.Sheet(0, 0)
+  letters.write(edit sheet, words, point(0.0, 0.0), height, colors.black)
+  model = sheet.marks
+  for start in 0..marks.size - model.size + 1 {
+    end = start + model.size
+    center = marks[start].points[0] - model[0].points[0]
+    if is_tracing_of(marks[start..end], model, center) { return Writing { center, end } }
+  }
+
+  none
+}
+
+fn is_tracing_of(marks: [Mark], model: [Mark], offset: Point) -> Bool {
+  for i, mark in marks {
+    if mark.ink.width < 3 or mark.ink.opacity < 80 or mark.ink.color == colors.paper {
+      return false
+    }
+
+    if mark.points.size != model[i].points.size { return false }
+    for j, at in mark.points {
+      if (at - offset - model[i].points[j]).max_abs_component() > 3.0 * crayon.tremble {
+        return false
+      }
+    }
+  }
+
+  true
+}
+
+test "writing is found where it is, and other words aren't" {
+  var sheet = crayon.Sheet(5, 5)
+  letters.write(edit sheet, "THANK YOU", point(70.0, 30.0), 21.0, colors.red)
+  found = find_writing(sheet.marks, "THANK YOU", 21.0) else panic("it wasn't found")
+  expect (found.center - point(70.0, 30.0)).length() < 3.0
+  expect find_writing(sheet.marks, each("FANK YOU", "THANKS", "THANK YON"), 21.0) is none
 }

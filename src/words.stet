@@ -27,6 +27,8 @@ fn is_worth_a_shout(route: Route, frame: Int) -> Bool {
 
 // What a cousin is saying, with a line break where the bubble needs one.
 fn speech(route: Route, cousin: Cousin, frame: Int) -> Text? {
+  claim if route.rota.duty(cousin.corner, frame) == :thanking { result == cousin.thanks }
+
   shift = rota.shift_of(frame)
   match route.rota.duty(cousin.corner, frame) {
     :thanking => return cousin.thanks

@@ -1,4 +1,5 @@
 import ./film { Film }
+import ./watching { every_film, find_writing }
 
 test "each cousin says thanks aloud, and each mishap gets a shout" (seed: Int) {
   party = Film(seed).party
@@ -43,4 +44,38 @@ test "tags stay on the page, and off the faces" (seed: Int, frame: u16) {
 test "tags stay off the faces all through a film" {
   party = Film(each(0..12)).party
   for frame in 0..rota.frames { check_tags(party, frame) }
+}
+
+test "each cousin is seen to thank the gap, in a bubble that points at them" {
+  film = each(every_film())
+  scenery = watching.solid_scenery(film)
+  for shift in 0..4 {
+    cousin = film.party.cousins[Int(film.party.route.rota.rider(shift))]
+    for beat in rota.thanks_beat..rota.swap_beat {
+      frame = shift * rota.shift_frames + beat
+      marks = watching.picture(film, scenery, frame)
+      scroll = F64(film.frame(frame).scroll)
+      for line in cousin.thanks.lines() {
+        said = find_writing(marks, line, letter_height) else panic("{line} isn't in frame {frame}")
+        expect not crayon.hides(marks[said.end..], said.center)
+        expect 90.0 < said.center.y + scroll < 1070.0
+      }
+
+      head = project(film.party.pose(cousin, frame).head(cousin.build))
+      expect marks.any(
+        mark => mark.ink.fill == colors.paper and mark.points.any(at => (at - head).length() < 45.0)
+      )
+    }
+  }
+}
+
+test "each cousin's name, or else what they're saying, is written in the frame" {
+  film = each(every_film())
+  for frame in 0..rota.frames by 7 {
+    marks = watching.picture(film, [], frame)
+    for cousin in film.party.cousins {
+      text = speech(film.party.route, cousin, frame) else cousin.name
+      expect text.lines().all(line => find_writing(marks, line, letter_height) is not none)
+    }
+  }
 }
