@@ -135,13 +135,14 @@ pub fn Film.backdrops(self, least_scroll: Int, most_scroll: Int) -> List<Backdro
 }
 
 pub fn Film.frame(self, number: Int) -> Frame {
-  var cats = @sheet(number, 0), tags = @sheet(number, 1)
+  drawing = number.floor_mod(frames)
+  var cats = @sheet(drawing, 0), tags = @sheet(drawing, 1)
   @evidence.draw_cats(edit cats, @party, number)
   words.draw(edit tags, @party, number)
 
   var cels: List<Cel> = [Cel { layer: tower.wall_layer, marks: cats.marks }]
-  cels.append(@evidence.dents(@party, number, part => @sheet(number, 10 + part)))
-  cels.append(@party.cels(number, part => @sheet(number, 50 + part)))
+  cels.append(@evidence.dents(@party, number, part => @sheet(drawing, 10 + part)))
+  cels.append(@party.cels(number, part => @sheet(drawing, 50 + part)))
   cels.push(Cel { layer: tower.words_layer, marks: tags.marks })
   cels.retain(cel => not cel.marks.is_empty())
   Frame { scroll: tower.scroll_to(@party.route.bearing(number)), cels }

@@ -38,7 +38,7 @@ fn visible_scenery(film: Film, number: Int) -> List<(crayon.Ink, Point)> {
 }
 
 test "the tower at the top of the loop is the tower at the bottom" {
-  film = Film(each(1, 2, 3))
+  film = each(watching.every_film())
   (first, next) = (visible_scenery(film, 0), visible_scenery(film, frames))
   expect first.size == next.size
   for i, (ink, at) in first { expect next[i].0 == ink and (next[i].1 - at).length() < 1e-6 }
@@ -126,6 +126,23 @@ test "the frame that would follow the last one has everything where the first ha
   for i, cel in first.cels {
     (was, now) = (extent(cel, first.scroll), extent(next.cels[i], next.scroll))
     expect (was.0 - now.0).max_abs_component() < 18.0 and (was.1 - now.1).max_abs_component() < 18.0
+  }
+}
+
+// Whatever swings or ripples has to be at the same point in its swing, and going the same way.
+test "the frames on either side of the join are the same a loop later, stroke for stroke" {
+  film = each(watching.every_film())
+  for number in -8..8 {
+    (first, next) = (film.frame(number), film.frame(number + frames))
+    climb = point(0.0, F64(next.scroll - first.scroll))
+    expect next.scroll - first.scroll == tower.storeys * tower.storey_pixels
+    expect first.cels.map(cel => cel.layer) == next.cels.map(cel => cel.layer)
+    (was, now) = (first.cels.flat_map(cel => cel.marks), next.cels.flat_map(cel => cel.marks))
+    expect was.size == now.size
+    for i, mark in was {
+      expect now[i].ink == mark.ink and now[i].points.size == mark.points.size
+      for j, at in mark.points { expect (now[i].points[j] + climb - at).length() < 0.01 }
+    }
   }
 }
 
