@@ -29,7 +29,8 @@ pub data Film {
   evidence: Evidence,
 }
 
-pub fn Film.new(seed: Int) -> Film {
+// With no ports, neither this nor the pictures below can depend on anything but the seed.
+pub fn Film.new(seed: Int) -> Film uses nothing {
   var rng = random.new(seed)
   home = house.choose(edit rng)
   way_up = route.choose(edit rng)
@@ -157,7 +158,7 @@ pub fn Film.captions(self, tracing: Int) -> List<Mark> {
   sheet.marks
 }
 
-pub fn Film.still(self, number: Int) -> Text {
+pub fn Film.still(self, number: Int) -> Text uses nothing {
   require 0 <= number < frames
 
   frame = @frame(number)
@@ -169,7 +170,7 @@ pub fn Film.still(self, number: Int) -> Text {
   )
 }
 
-pub fn Film.animation(self) -> Text {
+pub fn Film.animation(self) -> Text uses nothing {
   svg.animation(Flipbook {
     backdrops: @backdrops(@frame(0).scroll, @frame(frames).scroll),
     frames: List.filled_by(frames, number => @frame(number)),

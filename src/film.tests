@@ -157,3 +157,11 @@ test "neighboring seeds make different houses, families and sofas" {
     }
   }
 }
+
+type Bit = Int where 0 <= it < 64
+
+test "every bit of the seed counts, in the house and the family" (seed: Int, bit: Bit) {
+  other = seed ^ if bit == 63 { Int.min_value() } else { 1 << bit }
+  expect Film(seed).home != Film(other).home
+  expect Film(seed).party.cousins != Film(other).party.cousins
+}
