@@ -2,19 +2,12 @@
 import ./colors { Color }
 import ./crayon { Sheet }
 import ./family { Cousin }
-import ./geometry { Point, Spot, arc, heading, oval, point, up }
+import ./geometry { Point, arc, heading, oval, point, up }
 import ./letters
-import ./pose { Mood, Pose }
+import ./pose { Limb, Mood, Pose }
 import ./tower { pixels_per_metre, project }
 
-// A limb from one spot to another, whose elbow or knee sticks out toward `bend`.
-fn limb(from: Spot, to: Spot, length: F64, bend: Spot) -> List<Point> {
-  span = to - from
-  axis = span.normalize_or_zero()
-  jut = max(length * length - span.length_squared(), 0.0).sqrt() / 2.0
-  joint = from.mix(to, 0.5) + (bend - axis * bend.dot(axis)).normalize_or_zero() * jut * 0.8
-  tower.project_all([from, joint, to])
-}
+fn project_limb(limb: Limb) -> List<Point> { tower.project_all([limb.root, limb.joint, limb.end]) }
 
 fn draw_tube(edit sheet: Sheet, path: [Point], color: Color) {
   sheet.line(path, colors.mix(color, colors.black, 70), 11)
@@ -22,7 +15,6 @@ fn draw_tube(edit sheet: Sheet, path: [Point], color: Color) {
 }
 
 fn draw_legs(edit sheet: Sheet, cousin: Cousin, pose: Pose) {
-  side = geometry.spot(pose.facing.y, -pose.facing.x, 0.0)
   color = match cousin.outfit {
     :dress => cousin.skin
     :dungarees => cousin.color
@@ -30,19 +22,15 @@ fn draw_legs(edit sheet: Sheet, cousin: Cousin, pose: Pose) {
   }
 
   for i, foot in pose.feet {
-    outward = side * if i == 0 { 1.0 } else { -1.0 }
-    heel = foot.at + up(if cousin.gait is :tiptoe { 0.1 } else { 0.04 })
-    bend = pose.facing + outward * cousin.gait.stance * 2.5 + up(0.3)
-    draw_tube(edit sheet, limb(pose.hips + outward * 0.05, heel, cousin.build.leg, bend), color)
-    toe = foot.at + pose.facing * 0.08 + outward * 0.04 + up(0.03)
-    sheet.line(tower.project_all([heel, toe]), colors.black, 14, 96)
+    leg = pose.leg(cousin, i)
+    draw_tube(edit sheet, project_limb(leg), color)
+    toe = foot.at + pose.facing * 0.08 + pose.outward(i) * 0.04 + up(0.03)
+    sheet.line(tower.project_all([leg.end, toe]), colors.black, 14, 96)
   }
 }
 
-fn draw_arm(edit sheet: Sheet, cousin: Cousin, pose: Pose, hand: Spot, other: Spot) {
-  shoulder = pose.neck(cousin.build) - pose.spine * 0.05
-  bend = (hand - other).normalize_or_zero() - pose.facing * 0.5 - up(0.8)
-  path = limb(shoulder, hand, cousin.build.arm * 0.8, bend)
+fn draw_arm(edit sheet: Sheet, cousin: Cousin, arm: Limb) {
+  path = project_limb(arm)
   draw_tube(edit sheet, path, cousin.color)
   palm = path[2]
   reach = (palm - path[1]).normalize_or_zero()
@@ -206,10 +194,10 @@ pub fn draw(edit sheet: Sheet, cousin: Cousin, pose: Pose, frame: Int) {
   build = cousin.build
   (neck, hips) = (project(pose.neck(build)), project(pose.hips))
   down = (hips - neck).normalize() else point(0.0, 1.0)
-  [first, second] = pose.hands
-  (far, near) = if first.y < second.y { (first, second) } else { (second, first) }
+  (first, second) = (pose.arm(build, 0), pose.arm(build, 1))
+  (far, near) = if first.end.y < second.end.y { (first, second) } else { (second, first) }
 
-  draw_arm(edit sheet, cousin, pose, far, near)
+  draw_arm(edit sheet, cousin, far)
   draw_legs(edit sheet, cousin, pose)
   draw_torso(edit sheet, cousin, Canvas {
     origin: neck,
@@ -217,7 +205,7 @@ pub fn draw(edit sheet: Sheet, cousin: Cousin, pose: Pose, frame: Int) {
     size: max((hips - neck).length(), 30.0),
   })
 
-  draw_arm(edit sheet, cousin, pose, near, far)
+  draw_arm(edit sheet, cousin, near)
 
   // The head stays more upright than the body.
   upright = (down + point(0.0, 0.6)).normalize_or_zero()
