@@ -86,12 +86,16 @@ fn station(route: Route, corner: Corner, frame: Int) -> Station {
   couch = route.sofa(frame)
   ahead = level(couch.along)
   (room, beside) = standing_room(corner)
-  past = room + 0.2 * retreat(route, corner, frame)
+  back = retreat(route, corner, frame)
+  past = room + 0.2 * back
+
+  // The wall curves in behind the outer two, so they can't step straight back.
+  aside = beside - if corner.out > 0.0 { 0.07 * back } else { 0.0 }
   outward = spot(-ahead.y, ahead.x, 0.0)
   overhang = max(couch.top.dot(outward) * corner.out, 0.0) * 0.3
   at = couch.corner(corner)
     + ahead * corner.along * past
-    + outward * (beside + overhang * corner.out)
+    + outward * (aside + overhang * corner.out)
   facing = level(couch.corner(corner) - at)
   Station { at, bearing: tower.bearing_of(at, couch.bearing), side: spot(facing.y, -facing.x, 0.0) }
 }

@@ -1,0 +1,83 @@
+// Checks that the cousins' whole bodies keep out of things.
+import ./family { Cousin }
+import ./geometry { Spot, spot }
+import ./pose { Pose }
+import ./resting
+import ./rota { Corner }
+import ./route { Route }
+import ./samples { every_cousin, every_route }
+import ./tower
+
+// A part of a body: everything within `radius` of the line between two spots.
+data Part { from: Spot, to: Spot, radius: F64 }
+
+// Half of the 11 pixels that a limb is drawn with.
+const limb_radius = 0.035
+
+fn parts_of(cousin: Cousin, body: Pose) -> List<Part> {
+  (build, head) = (cousin.build, body.head(cousin.build))
+  var parts: List<Part> = [
+    Part { from: head, to: head, radius: build.head },
+    Part { from: body.hips, to: body.neck(build), radius: build.girth },
+  ]
+  for limb in [body.arm(build, 0), body.arm(build, 1), body.leg(cousin, 0), body.leg(cousin, 1)] {
+    parts.push(Part { from: limb.root, to: limb.joint, radius: limb_radius })
+    parts.push(Part { from: limb.joint, to: limb.end, radius: limb_radius })
+  }
+
+  parts
+}
+
+// The spot on a part's line that's nearest to another spot.
+fn Part.nearest(self, at: Spot) -> Spot {
+  span = @to - @from
+  if span.length_squared() == 0.0 { return @from }
+  @from.mix(@to, ((at - @from).dot(span) / span.length_squared()).clamp(0.0, 1.0))
+}
+
+// Everyone who could be at a corner in a frame, each in their pose.
+fn candidates(
+  route: Route,
+  cousins: [Cousin],
+  corner: Corner,
+  frame: Int,
+  visit: fn(Cousin, Pose),
+) {
+  for cousin in cousins {
+    if cousin.corner != corner { continue }
+    if route.rota.resting(frame) != corner {
+      visit(cousin, pose.carrying(route, cousin, frame))
+      continue
+    }
+
+    for pastime in family.Pastime.all {
+      rider = Cousin { ..cousin, pastime }
+      visit(rider, resting.resting(route, rider, frame))
+    }
+  }
+}
+
+// Checks every frame of the routes, with the parts of all who could be at each corner.
+fn check_frames(check: fn(Route, Int, [List<Part>])) {
+  (route, cousins) = (each(every_route()), every_cousin())
+  for frame in 0..rota.frames {
+    check(route, frame, Corner.all.map(corner => {
+      var parts = List<Part>()
+      candidates(route, cousins, corner, frame, (one, body) => parts.append(parts_of(one, body)))
+      parts
+    }))
+  }
+}
+
+test "no part of a cousin is in the wall or the pillar" {
+  set_time_limit(120s)
+  check_frames((_, _, corners) => {
+    for parts in corners {
+      for part in parts {
+        plan = Part { ..part, from: Spot.of(part.from.xy(), 0.0), to: Spot.of(part.to.xy(), 0.0) }
+        expect plan.nearest(spot(0.0, 0.0, 0.0)).length() - part.radius > tower.pillar_radius
+        expect max(plan.from.length(), plan.to.length()) + part.radius < tower.wall_radius
+      }
+    }
+  })
+}
