@@ -6,6 +6,7 @@ import ./resting
 import ./rota { Corner }
 import ./route { Route }
 import ./samples { every_cousin, every_route }
+import ./sofa { Sofa }
 import ./tower
 
 // A part of a body: everything within `radius` of the line between two spots.
@@ -77,6 +78,72 @@ test "no part of a cousin is in the wall or the pillar" {
         plan = Part { ..part, from: Spot.of(part.from.xy(), 0.0), to: Spot.of(part.to.xy(), 0.0) }
         expect plan.nearest(spot(0.0, 0.0, 0.0)).length() - part.radius > tower.pillar_radius
         expect max(plan.from.length(), plan.to.length()) + part.radius < tower.wall_radius
+      }
+    }
+  })
+}
+
+// The room between two parts, which is negative if they overlap. Their lines come closest at one
+// of the four ends, or else where they cross.
+fn room_between(a: Part, b: Part) -> F64 {
+  var tries: List<Spot> = [a.from, a.to, a.nearest(b.from), a.nearest(b.to)]
+  (span, other) = (a.to - a.from, b.to - b.from)
+  normal = span.cross(other)
+  if normal.length_squared() > 1e-12 {
+    share = (b.from - a.from).cross(other).dot(normal) / normal.length_squared()
+    tries.push(a.from.mix(a.to, share.clamp(0.0, 1.0)))
+  }
+
+  distance = tries.map(at => (b.nearest(at) - at).length()).min() else panic("there are four")
+  distance - a.radius - b.radius
+}
+
+test "parts that cross have no room between them, however far apart their ends are" {
+  across = Part { from: spot(-1.0, 0.0, 0.0), to: spot(3.0, 0.0, 0.0), radius: 0.25 }
+  height = each(0.0, 0.5, 2.0)
+  over = Part { from: spot(0.0, -2.0, height), to: spot(0.0, 2.0, height), radius: 0.25 }
+  expect room_between(across, over) == height - 0.5
+}
+
+// A box that's square to the sofa. It's just for skipping parts that are nowhere near each other.
+data Bounds { low: Spot, high: Spot }
+
+fn Part.bounds(self, couch: Sofa) -> Bounds {
+  (from, to) = (couch.measure(@from), couch.measure(@to))
+  padding = spot(@radius, @radius, @radius)
+  Bounds { low: from.min(to) - padding, high: from.max(to) + padding }
+}
+
+fn Bounds.meets(self, other: Bounds) -> Bool {
+  overlap = @high.min(other.high) - @low.max(other.low)
+  overlap.x >= 0.0 and overlap.y >= 0.0 and overlap.z >= 0.0
+}
+
+fn bounds_of(couch: Sofa, parts: [Part]) -> Bounds {
+  var all = parts[0].bounds(couch)
+  for part in parts {
+    one = part.bounds(couch)
+    all = Bounds { low: all.low.min(one.low), high: all.high.max(one.high) }
+  }
+
+  all
+}
+
+test "no part of a cousin is in any part of another" {
+  set_time_limit(120s)
+  check_frames((route, frame, corners) => {
+    couch = route.sofa(frame)
+    bounds = corners.map(parts => bounds_of(couch, parts))
+    for i in 0..4 {
+      for j in 0..i {
+        if not bounds[i].meets(bounds[j]) { continue }
+        these = corners[i].filter(part => part.bounds(couch).meets(bounds[j]))
+        if these.is_empty() { continue }
+        nearby = bounds_of(couch, these)
+        for other in corners[j] {
+          if not other.bounds(couch).meets(nearby) { continue }
+          for part in these { expect room_between(part, other) > 0.0 }
+        }
       }
     }
   })

@@ -63,14 +63,15 @@ fn sitting(couch: Sofa, cousin: Cousin, frame: Int) -> Pose {
   }
 }
 
+// The legs are well back on the sofa, which keeps the knees off the head of the cousin below.
 fn lying(couch: Sofa, cousin: Cousin) -> Pose {
   feet_end = 0.12 - couch.length.half
   Pose {
-    hips: couch.at(-0.18, 0.1, seat_height + 0.1),
+    hips: couch.at(-0.18, 0.03, seat_height + 0.1),
     spine: (couch.along + couch.top * 0.16).normalize_or_zero(),
     facing: level(couch.out),
     hands: [couch.at(-0.05, 0.2, seat_height + 0.22), couch.at(0.12, 0.44, 0.14)],
-    feet: both([0.02, 0.22], out => dangling(couch.at(feet_end, out, arm_height + 0.02))),
+    feet: both([-0.1, 0.04], out => dangling(couch.at(feet_end, out, arm_height + 0.02))),
     mood: if cousin.pastime is :dozing { :asleep } else { :alarmed },
   }
 }
