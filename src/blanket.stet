@@ -2,7 +2,7 @@
 import random
 import ./colors { Color }
 import ./crayon { Sheet }
-import ./geometry { Point, Spot, ease, hull, level, point, sin, up }
+import ./geometry { Point, Spot, ease, hull, point, sin, up }
 import ./hiding { Gap, gap_radius }
 import ./house { pick }
 import ./rota { Corner }
@@ -61,15 +61,24 @@ fn ring(center: Spot, radius: F64) -> List<Spot> {
   List.filled_by(8, i => center + around(F64(i) * 45.0, radius, 0.0))
 }
 
-// Where the blanket meets the stairs. It ripples, and one end drags behind.
+// Where the blanket meets the stairs. It ripples, and one end drags behind, round the curve of the
+// stairs.
 pub fn hem(couch: Sofa, corner: Corner, frame: Int) -> List<Spot> {
   center = couch.corner(corner)
-  behind = level(couch.along) * -1.0
+  behind = around(tower.bearing_of(center, couch.bearing) - 90.0, 1.0, 0.0)
   List.filled_by(10, i => {
     way = around(F64(i) * 36.0, 1.0, 0.0)
     reach = 0.22 + 0.025 * sin(F64(frame * 45 + i * 140)) + 0.26 * max(way.dot(behind), 0.0).powi(4)
     tower.floor_under(center + way * reach, couch.bearing)
   })
+}
+
+// The spots that a tail is stretched round when it hangs all the way down.
+pub fn skirt(couch: Sofa, corner: Corner, frame: Int) -> List<Spot> {
+  gap = Gap(couch, corner)
+  ring(gap.top, gap_radius + 0.03)
+    + ring(gap.floor - up(0.03), gap_radius + 0.05)
+    + hem(couch, corner, frame)
 }
 
 // The part that hangs down. When `spread` is 1 it's drawn round the whole of the gap.
@@ -88,7 +97,7 @@ pub fn Blanket.draw_tail(
   [left, right] = crest(couch, corner)
   top = project(left.mix(right, 0.5))
   edge = hem(couch, corner, frame)
-  body = ring(gap.top, gap_radius + 0.03) + ring(gap.floor - up(0.03), gap_radius + 0.05) + edge
+  body = skirt(couch, corner, frame)
   @draw_cloth(
     edit sheet,
     project_all([left, right]) + body.map(at => top.mix(project(at), drop)),
@@ -143,14 +152,7 @@ pub fn Blanket.draw_train(
 }
 
 // The middle of the blanket, which the rider holds up and shakes as `airing` goes to 1.
-pub fn Blanket.draw_middle(
-  self,
-  edit sheet: Sheet,
-  couch: Sofa,
-  hands: [Spot; 2],
-  airing: F64,
-  frame: Int,
-) {
+pub fn middle(couch: Sofa, hands: [Spot; 2], airing: F64, frame: Int) -> List<Spot> {
   flap = sin(F64(frame) * 90.0)
   [left, right] = hands
   billow = [
@@ -163,5 +165,16 @@ pub fn Blanket.draw_middle(
   ]
   lifted = ease(0.3, 1.0, airing)
   folded = lap(couch)
-  @draw_cloth(edit sheet, List.filled_by(6, i => project(folded[i].mix(billow[i], lifted))), frame)
+  List.filled_by(6, i => folded[i].mix(billow[i], lifted))
+}
+
+pub fn Blanket.draw_middle(
+  self,
+  edit sheet: Sheet,
+  couch: Sofa,
+  hands: [Spot; 2],
+  airing: F64,
+  frame: Int,
+) {
+  @draw_cloth(edit sheet, project_all(middle(couch, hands, airing, frame)), frame)
 }

@@ -1,6 +1,9 @@
-// Checks that the cousins' whole bodies keep out of things.
+// Checks that the cousins' whole bodies, and the blanket, keep out of things.
+import ./blanket
 import ./family { Cousin }
 import ./geometry { Spot, spot }
+import ./hiding
+import ./obstacles { Obstacle }
 import ./pose { Pose }
 import ./resting
 import ./rota { Corner }
@@ -70,17 +73,61 @@ fn check_frames(check: fn(Route, Int, [List<Part>])) {
   }
 }
 
-test "no part of a cousin is in the wall or the pillar" {
-  set_time_limit(120s)
-  check_frames((_, _, corners) => {
-    for parts in corners {
-      for part in parts {
-        plan = Part { ..part, from: Spot.of(part.from.xy(), 0.0), to: Spot.of(part.to.xy(), 0.0) }
-        expect plan.nearest(spot(0.0, 0.0, 0.0)).length() - part.radius > tower.pillar_radius
-        expect max(plan.from.length(), plan.to.length()) + part.radius < tower.wall_radius
-      }
+fn check_in_the_open(route: Route, frame: Int, parts: [Part]) {
+  for part in parts {
+    plan = Part { ..part, from: Spot.of(part.from.xy(), 0.0), to: Spot.of(part.to.xy(), 0.0) }
+    expect plan.nearest(spot(0.0, 0.0, 0.0)).length() - part.radius > tower.pillar_radius
+    expect max(plan.from.length(), plan.to.length()) + part.radius < tower.wall_radius
+  }
+
+  shift = rota.shift_of(frame)
+  for storey in shift - 1..=shift + 1 {
+    obstacle = Obstacle(route.mishap(storey), storey)
+
+    // Marbles are there to be trodden on, and nobody strays three metres from the sofa.
+    if obstacle.mishap is :slip or obstacle.clearance(route.sofa(frame).origin) > 3.0 { continue }
+    solid = Part { from: obstacle.from, to: obstacle.to, radius: obstacle.girth }
+    for part in parts {
+      if obstacle.clearance(part.from) > (part.to - part.from).length() + part.radius { continue }
+      expect room_between(part, solid) > 0.0
     }
+  }
+}
+
+test "no part of a cousin is in the wall, the pillar or an obstacle" {
+  set_time_limit(120s)
+  check_frames((route, frame, corners) => {
+    for parts in corners { check_in_the_open(route, frame, parts) }
   })
+}
+
+// A cloth that's stretched round some spots, as a thread between every two of them.
+fn threads(spots: [Spot]) -> List<Part> {
+  var parts = List<Part>()
+  for i, from in spots {
+    for to in spots[..i] { parts.push(Part { from, to, radius: 0.0 }) }
+  }
+
+  parts
+}
+
+test "the blanket isn't in the wall, the pillar or an obstacle" {
+  set_time_limit(120s)
+  (route, cousins) = (each(every_route()), every_cousin())
+  for frame in 0..rota.frames {
+    couch = route.sofa(frame)
+    for corner in Corner.all {
+      if hiding.blanket_spread(route, corner, frame) == 0 { continue }
+      check_in_the_open(route, frame, threads(blanket.skirt(couch, corner, frame)))
+    }
+
+    airing = hiding.airing(route, frame)
+    for rider in cousins {
+      if rider.corner != route.rota.resting(frame) { continue }
+      hands = resting.resting(route, rider, frame).hands
+      check_in_the_open(route, frame, threads(blanket.middle(couch, hands, airing, frame)))
+    }
+  }
 }
 
 // The room between two parts, which is negative if they overlap. Their lines come closest at one

@@ -20,7 +20,7 @@ pub fn Obstacle.new(mishap: Mishap, storey: Int) -> Obstacle {
   (radius, far_radius, low, high, girth) = match mishap {
     :duck => (tower.pillar_radius, tower.wall_radius, 1.64, 1.64, 0.09)
     :squeeze => (2.41, 2.41, 0.0, 1.75, 0.15)
-    :heave => (0.84, 0.84, 0.0, 0.4, 0.2)
+    :heave => (0.76, 0.76, 0.0, 0.4, 0.2)
     :slip => (1.7, 2.4, 0.0, 0.0, 0.0)
   }
 

@@ -166,6 +166,9 @@ fn Flight.hold(self, beat: Beat) -> Hold {
     :heave => {
       hold.lift += (0.22 + 0.02 * jiggle) * trouble
       hold.pitch += 7.0 * trouble
+
+      // The leading end swings wide, so that whoever has its inner corner gets round the clutter.
+      hold.yaw += 10.0 * trouble
     }
     :slip => {
       hold.pitch += (8.0 + 2.0 * jiggle) * trouble
