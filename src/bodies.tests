@@ -18,13 +18,22 @@ data Part { from: Spot, to: Spot, radius: F64 }
 // Half of the 11 pixels that a limb is drawn with.
 const limb_radius = 0.035
 
-fn parts_of(cousin: Cousin, body: Pose) -> List<Part> {
+fn limbs_of(cousin: Cousin, body: Pose, couch: Sofa) -> [pose.Limb; 4] {
+  [
+    body.arm(cousin.build, couch, 0),
+    body.arm(cousin.build, couch, 1),
+    body.leg(cousin, couch, 0),
+    body.leg(cousin, couch, 1),
+  ]
+}
+
+fn parts_of(cousin: Cousin, body: Pose, couch: Sofa) -> List<Part> {
   (build, head) = (cousin.build, body.head(cousin.build))
   var parts: List<Part> = [
     Part { from: head, to: head, radius: build.head },
     Part { from: body.hips, to: body.neck(build), radius: build.girth },
   ]
-  for limb in [body.arm(build, 0), body.arm(build, 1), body.leg(cousin, 0), body.leg(cousin, 1)] {
+  for limb in limbs_of(cousin, body, couch) {
     parts.push(Part { from: limb.root, to: limb.joint, radius: limb_radius })
     parts.push(Part { from: limb.joint, to: limb.end, radius: limb_radius })
   }
@@ -65,9 +74,16 @@ fn candidates(
 fn check_frames(check: fn(Route, Int, [List<Part>])) {
   (route, cousins) = (each(every_route()), every_cousin())
   for frame in 0..rota.frames {
+    couch = route.sofa(frame)
     check(route, frame, Corner.all.map(corner => {
       var parts = List<Part>()
-      candidates(route, cousins, corner, frame, (one, body) => parts.append(parts_of(one, body)))
+      candidates(
+        route,
+        cousins,
+        corner,
+        frame,
+        (one, body) => parts.append(parts_of(one, body, couch)),
+      )
       parts
     }))
   }
@@ -191,6 +207,60 @@ test "no part of a cousin is in any part of another" {
           if not other.bounds(couch).meets(nearby) { continue }
           for part in these { expect room_between(part, other) > 0.0 }
         }
+      }
+    }
+  })
+}
+
+// Whether a spot is more than a hair inside the sofa's seat, arms or back.
+fn is_in_sofa(couch: Sofa, at: Spot) -> Bool {
+  place = couch.measure(at)
+  (from_end, from_back) = (couch.length.half - place.x.abs(), sofa.half_depth + place.y)
+  hair = 1e-9
+  if min(min(from_end, from_back), min(sofa.half_depth - place.y, place.z)) < hair { return false }
+
+  place.z < sofa.seat_height - hair
+    or (place.z < sofa.arm_height - hair and from_end < sofa.padding - hair)
+    or (place.z < sofa.back_height - hair and from_back < sofa.padding - hair)
+}
+
+test "no elbow, knee, hand or foot is in the sofa or the stairs" {
+  set_time_limit(120s)
+  (route, cousins) = (each(every_route()), every_cousin())
+  for frame in 0..rota.frames {
+    couch = route.sofa(frame)
+    for corner in Corner.all {
+      candidates(route, cousins, corner, frame, (cousin, body) => {
+        [a, b, c, d] = limbs_of(cousin, body, couch)
+        for at in [
+          a.joint,
+          b.joint,
+          c.joint,
+          d.joint,
+          a.end,
+          b.end,
+          body.feet[0].at,
+          body.feet[1].at,
+        ] {
+          expect not is_in_sofa(couch, at)
+          expect at.z >= tower.floor_under(at, couch.bearing).z
+        }
+      })
+    }
+  }
+}
+
+test "no carrier stands where the helper does" {
+  set_time_limit(120s)
+  check_frames((route, frame, corners) => {
+    helper = route.rota.resting(frame)
+    gap = hiding.Gap(route.sofa(frame), helper)
+    room = Part { from: gap.floor, to: gap.top, radius: hiding.gap_radius }
+    for i, parts in corners {
+      if Corner.all[i] == helper { continue }
+      for part in parts {
+        // No part of a body is half a metre long.
+        if (part.from - gap.top).xy().length() < 0.9 { expect room_between(part, room) > 0.0 }
       }
     }
   })

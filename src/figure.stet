@@ -5,6 +5,7 @@ import ./family { Cousin }
 import ./geometry { Point, arc, heading, oval, point, up }
 import ./letters
 import ./pose { Limb, Mood, Pose }
+import ./sofa { Sofa }
 import ./tower { pixels_per_metre, project }
 
 fn project_limb(limb: Limb) -> List<Point> { tower.project_all([limb.root, limb.joint, limb.end]) }
@@ -14,7 +15,7 @@ fn draw_tube(edit sheet: Sheet, path: [Point], color: Color) {
   sheet.line(path, color, 7, 100)
 }
 
-fn draw_legs(edit sheet: Sheet, cousin: Cousin, pose: Pose) {
+fn draw_legs(edit sheet: Sheet, cousin: Cousin, pose: Pose, couch: Sofa) {
   color = match cousin.outfit {
     :dress => cousin.skin
     :dungarees => cousin.color
@@ -22,7 +23,7 @@ fn draw_legs(edit sheet: Sheet, cousin: Cousin, pose: Pose) {
   }
 
   for i, foot in pose.feet {
-    leg = pose.leg(cousin, i)
+    leg = pose.leg(cousin, couch, i)
     draw_tube(edit sheet, project_limb(leg), color)
     toe = foot.at + pose.facing * 0.08 + pose.outward(i) * 0.04 + up(0.03)
     sheet.line(tower.project_all([leg.end, toe]), colors.black, 14, 96)
@@ -190,15 +191,15 @@ fn draw_face(edit sheet: Sheet, face: Canvas, mood: Mood, has_glasses: Bool) {
   }
 }
 
-pub fn draw(edit sheet: Sheet, cousin: Cousin, pose: Pose, frame: Int) {
+pub fn draw(edit sheet: Sheet, cousin: Cousin, pose: Pose, couch: Sofa, frame: Int) {
   build = cousin.build
   (neck, hips) = (project(pose.neck(build)), project(pose.hips))
   down = (hips - neck).normalize() else point(0.0, 1.0)
-  (first, second) = (pose.arm(build, 0), pose.arm(build, 1))
+  (first, second) = (pose.arm(build, couch, 0), pose.arm(build, couch, 1))
   (far, near) = if first.end.y < second.end.y { (first, second) } else { (second, first) }
 
   draw_arm(edit sheet, cousin, far)
-  draw_legs(edit sheet, cousin, pose)
+  draw_legs(edit sheet, cousin, pose, couch)
   draw_torso(edit sheet, cousin, Canvas {
     origin: neck,
     down,

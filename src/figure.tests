@@ -5,8 +5,9 @@ test "the hands and the feet are drawn where the pose puts them" (seed: Int, fra
   var rng = random.new(seed), sheet = Sheet(seed, 0)
   cousins = family.choose(edit rng, colors.red)
   cousin = cousins[rng.below(4)]
-  body = pose.carrying(route.choose(edit rng), cousin, Int(frame))
-  draw(edit sheet, cousin, body, Int(frame))
+  way_up = route.choose(edit rng)
+  (body, couch) = (pose.carrying(way_up, cousin, Int(frame)), way_up.sofa(Int(frame)))
+  draw(edit sheet, cousin, body, couch, Int(frame))
   for hand in body.hands {
     expect sheet.marks.any(
       mark => mark.ink.color == cousin.skin and (mark.points[0] - project(hand)).length() < 2.0
@@ -23,10 +24,11 @@ test "the hands and the feet are drawn where the pose puts them" (seed: Int, fra
 test "arms and legs are drawn through the elbows and knees of the pose" (seed: Int, frame: u16) {
   var rng = random.new(seed), sheet = Sheet(seed, 0)
   cousin = family.choose(edit rng, colors.red)[rng.below(4)]
-  body = pose.carrying(route.choose(edit rng), cousin, Int(frame))
-  draw(edit sheet, cousin, body, Int(frame))
+  way_up = route.choose(edit rng)
+  (body, couch) = (pose.carrying(way_up, cousin, Int(frame)), way_up.sofa(Int(frame)))
+  draw(edit sheet, cousin, body, couch, Int(frame))
   tubes = sheet.marks.filter(mark => mark.ink.width == 11)
-  for limb in [0, 1].flat_map(i => [body.arm(cousin.build, i), body.leg(cousin, i)]) {
+  for limb in [0, 1].flat_map(i => [body.arm(cousin.build, couch, i), body.leg(cousin, couch, i)]) {
     expect tubes.any(
       tube => [limb.root, limb.joint, limb.end].all(
         part => tube.points.any(at => (at - project(part)).length() < 3.0)

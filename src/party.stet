@@ -25,7 +25,7 @@ fn stands_in_front(couch: Sofa, corner: Corner) -> Bool {
 }
 
 fn standing(take sheet: Sheet, couch: Sofa, cousin: Cousin, body: Pose, frame: Int) -> Neighbor {
-  figure.draw(edit sheet, cousin, body, frame)
+  figure.draw(edit sheet, cousin, body, couch, frame)
   Neighbor {
     cel: Cel {
       layer: layer_over([body.hips, body.feet[0].at, body.feet[1].at]),
@@ -98,11 +98,11 @@ fn Party.draw_sofa(self, edit sheet: Sheet, frame: Int, rider: Cousin, rest: Pos
       @blanket.draw_train(edit cushions, couch, corner, spreads[i], frame)
     }
 
-    if is_tucked_in { figure.draw(edit cushions, rider, rest, frame) }
+    if is_tucked_in { figure.draw(edit cushions, rider, rest, couch, frame) }
     @blanket.draw_middle(edit cushions, couch, rest.hands, airing, frame)
     if is_tucked_in and airing == 0.0 { figure.draw_pastime(edit cushions, rider, rest, frame) }
     if not is_tucked_in and resting.is_aboard(frame) {
-      figure.draw(edit cushions, rider, rest, frame)
+      figure.draw(edit cushions, rider, rest, couch, frame)
     }
   })
 

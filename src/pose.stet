@@ -27,20 +27,21 @@ pub fn Pose.head(self, build: family.Build) -> Spot { @neck(build) + @spine * bu
 // An arm or a leg. Its `joint` is the elbow or the knee.
 pub data Limb { root: Spot, joint: Spot, end: Spot }
 
-// A limb from one spot to another, whose joint sticks out toward `bend`.
-fn Limb.new(root: Spot, end: Spot, length: F64, bend: Spot) -> Limb {
+// A limb from one spot to another, whose joint sticks out toward `bend` unless the sofa is in the
+// way.
+fn Limb.new(root: Spot, end: Spot, length: F64, bend: Spot, couch: Sofa) -> Limb {
   span = end - root
   axis = span.normalize_or_zero()
   jut = max(length * length - span.length_squared(), 0.0).sqrt() / 2.0
   joint = root.mix(end, 0.5) + (bend - axis * bend.dot(axis)).normalize_or_zero() * jut * 0.8
-  Limb { root, joint, end }
+  Limb { root, joint: couch.push_out(joint), end }
 }
 
 // The arm that ends at `hands[i]`.
-pub fn Pose.arm(self, build: family.Build, i: Int) -> Limb {
+pub fn Pose.arm(self, build: family.Build, couch: Sofa, i: Int) -> Limb {
   (hand, other) = (@hands[i], @hands[1 - i])
   bend = (hand - other).normalize_or_zero() - @facing * 0.5 - up(0.8)
-  Limb(@neck(build) - @spine * 0.05, hand, build.arm * 0.8, bend)
+  Limb(@neck(build) - @spine * 0.05, hand, build.arm * 0.8, bend, couch)
 }
 
 // The direction from the middle of the body to the side that `feet[i]` is on.
@@ -49,10 +50,10 @@ pub fn Pose.outward(self, i: Int) -> Spot {
 }
 
 // The leg that ends at the heel of `feet[i]`.
-pub fn Pose.leg(self, cousin: Cousin, i: Int) -> Limb {
+pub fn Pose.leg(self, cousin: Cousin, couch: Sofa, i: Int) -> Limb {
   heel = @feet[i].at + up(if cousin.gait is :tiptoe { 0.1 } else { 0.04 })
   bend = @facing + @outward(i) * cousin.gait.stance * 2.5 + up(0.3)
-  Limb(@hips + @outward(i) * 0.05, heel, cousin.build.leg, bend)
+  Limb(@hips + @outward(i) * 0.05, heel, cousin.build.leg, bend, couch)
 }
 
 // Where a corner's two hands go.

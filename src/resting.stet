@@ -160,7 +160,7 @@ pub fn is_aboard(frame: Int) -> Bool { height_climbed(frame) >= 0.5 }
 // once where the loop joins.
 pub fn is_tucked_in(frame: Int) -> Bool { height_climbed(frame) >= 0.85 }
 
-pub fn resting(route: Route, cousin: Cousin, frame: Int) -> Pose {
+fn intended_pose(route: Route, cousin: Cousin, frame: Int) -> Pose {
   climbed = height_climbed(frame)
   if climbed == 0.0 { return standing_by(route, cousin, frame) }
 
@@ -175,4 +175,14 @@ pub fn resting(route: Route, cousin: Cousin, frame: Int) -> Pose {
   }
 
   blend(perch, riding(route, cousin, frame), ease(0.5, 0.95, climbed), ease(0.55, 1.0, climbed))
+}
+
+pub fn resting(route: Route, cousin: Cousin, frame: Int) -> Pose {
+  var body = intended_pose(route, cousin, frame)
+
+  // Going straight from one pose to another would take the hands and feet through the sofa's arm.
+  couch = route.sofa(frame)
+  for edit hand in body.hands { hand = couch.push_out(hand) }
+  for edit foot in body.feet { foot.at = couch.push_out(foot.at) }
+  body
 }

@@ -63,4 +63,36 @@ pub fn Sofa.corner(self, corner: Corner) -> Spot {
   @at(corner.along * @length.half, corner.out * half_depth, 0.0)
 }
 
+// Whether a place, as `measure` gives it, is inside the seat, an arm or the back.
+fn Sofa.is_padded(self, place: Spot) -> Bool {
+  top = if place.y < padding - half_depth {
+    back_height
+  } else if place.x.abs() > @length.half - padding {
+    arm_height
+  } else {
+    seat_height
+  }
+
+  place.x.abs() < @length.half and place.y.abs() < half_depth and 0.0 < place.z < top
+}
+
+// Moves a spot that's inside the sofa to the nearest surface, other than underneath or behind.
+pub fn Sofa.push_out(self, at: Spot) -> Spot {
+  place = @measure(at)
+  if not @is_padded(place) { return at }
+
+  side = if place.x < 0.0 { -1.0 } else { 1.0 }
+  var exits = List<Spot>()
+  for along in [place.x, side * (@length.half - padding), side * @length.half] {
+    for out in [place.y, padding - half_depth, half_depth] {
+      for height in [place.z, seat_height, arm_height, back_height] {
+        if not @is_padded(spot(along, out, height)) { exits.push(spot(along, out, height)) }
+      }
+    }
+  }
+
+  nearest = exits.min_by(exit => (exit - place).length()) else panic("the top is a way out")
+  @at(nearest.x, nearest.y, nearest.z)
+}
+
 pub fn faces_viewer(direction: Spot) -> Bool { direction.dot(tower.toward_viewer) > 0.0 }
