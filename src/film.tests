@@ -83,6 +83,52 @@ test "the helper's corner and the space under it are drawn over, in every frame"
   }
 }
 
+// Whether a tread is between a spot and the viewer, or so nearly that its edge may tremble over it.
+fn is_behind_stairs(at: geometry.Spot) -> Bool {
+  for step in -5..250 {
+    place = at + tower.toward_viewer * F64(step) * 0.02
+    if not (tower.pillar_radius - 0.05 < tower.radius_of(place) < tower.wall_radius + 0.05) {
+      continue
+    }
+
+    depth = (tower.floor_under(place, 0.0).z + 0.04 - place.z) / tower.storey_height
+    if (depth - depth.floor()) * tower.storey_height < 0.33 { return true }
+  }
+
+  false
+}
+
+// A blanket that's drawn before the stairs behind it would leave the gap looking empty.
+test "the stairs behind the helper never show through what's hiding it" {
+  set_time_limit(120s)
+  var film = each(watching.every_film())
+  film.home.wood = 0x00ff80
+  stairs: colors.Color = 0x010203
+  var backdrops = watching.solid_scenery(film)
+  for edit backdrop in backdrops {
+    if not backdrop.marks.any(mark => is_filled_with(mark, 0x00ff80, :easy)) { continue }
+    for edit mark in backdrop.marks { mark.ink.fill = stairs }
+  }
+
+  for number in 0..frames {
+    couch = film.party.route.sofa(number)
+    corner = couch.corner(film.party.route.rota.resting(number))
+    x = tower.project(corner).x
+    var marks = watching.picture(film, backdrops, number)
+    marks.retain(
+      mark => mark.ink.fill is not none
+        and mark.points.any(at => at.x < x)
+        and mark.points.any(at => at.x > x)
+    )
+    for step in 0..=6 {
+      at = tower.floor_under(corner, couch.bearing).mix(corner, F64(step) / 6.0)
+      top = marks.last_where(mark => geometry.encloses(mark.points, tower.project(at)))
+        else panic("nothing is drawn over the gap")
+      if top.ink.fill == stairs { expect is_behind_stairs(at) }
+    }
+  }
+}
+
 // The corner is drawn over the blanket only when it's at the back, where the sofa itself hides it.
 test "the sofa's own corner never shows through what's hiding it" {
   set_time_limit(120s)
