@@ -181,6 +181,7 @@ const survey = Survey.new()
 pub proof fn the_sofa_is_solid(route: Route, frame: Int) {
   spec (shift, beat) = (rota.shift_of(frame), rota.beat_of(frame))
   claim is_clear(route.flight(shift), beat)
+  claim route.flight(shift).mishap == route.mishap(shift)
   claim 0.0 < route.flight(shift).sofa(beat).origin.z < 2.0 * tower.storey_height
   claim identical(route.sofa(frame), route.flight(shift).sofa(beat).raised(shift))
 

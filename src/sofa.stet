@@ -41,6 +41,10 @@ pub fn Sofa.new(length: Length, hold: Hold) -> Sofa {
 
 // The same sofa, held in the same way, some storeys higher.
 pub fn Sofa.raised(self, storeys: Int) -> Sofa {
+  claim identical(Sofa { ..result, bearing: @bearing, origin: @origin }, self)
+  claim identical((result.origin.x, result.origin.y), (@origin.x, @origin.y))
+  claim identical(result.origin.z, @origin.z + F64(storeys) * tower.storey_height)
+
   Sofa {
     ..self,
     bearing: @bearing + F64(storeys) * 360.0,
