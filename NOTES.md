@@ -6,6 +6,8 @@
   resting, and one lets go in the very frame in which the other takes hold.
 - The spec doesn't say how big the helper is. It's taken to be small enough to stand right under its
   corner, so "the gap" is that corner and the space from there down to the stairs.
+- The spec has the sofa solid, and doesn't say how soft it is. The rider's arms and legs may press
+  into the upholstery, so long as their elbows, knees, hands and feet stay outside it.
 
 ## What must always hold
 1. The helper is never seen. In every frame, the pillar, a curtain or the blanket hides the gap.
@@ -17,6 +19,9 @@
    slide.
 6. Nobody can see where the loop joins.
 7. A seed always makes the same film, and another seed makes another.
+8. No cousin goes through another, and neither they nor the blanket go through the wall, the pillar
+   or an obstacle, other than the marbles. Elbows, knees, hands and feet also keep out of the sofa and
+   the stairs.
 
 ## Other rules that a viewer would notice
 - Each cousin has a corner of their own. The helper takes the corner of whoever is resting.

@@ -21,28 +21,60 @@ The seed is any 64-bit signed number, and is 1 if it's left out. Frames count fr
 is frame 0 again. The exit code is 2 for a bad option, and 1 if the picture can't be written.
 
 ## What's proved
+These hold for every seed. They're about what happens, and stop short of how it's drawn.
 - In every frame exactly one cousin is off carrying duty, and the helper is given that one's corner.
 - The cousins rest in turn, for equal times, and each is thanking the gap in the frame before they
-  go back to carrying.
+  go back to carrying. A cousin who's thanking is given their own words of thanks to say.
 - The blanket is told to hang all the way down over the helper's corner, unless that corner is
-  reckoned to be behind the pillar or a curtain. That reckoning, and the drawing, are only tested.
+  reckoned to be behind the pillar or a curtain. That reckoning is only tested.
+- In every frame the sofa keeps its shape, and is 3 cm or more from the wall, the pillar and the
+  obstacles, and that far above the stairs. No corner moves 17 cm from one frame to the next.
+  - The build measures every position that the sofa can take on the lowest storey, and the proof
+    shows that each frame has one of those, raised by whole storeys. That's why stet notes that
+    `survey` is slow to work out.
+  - It's only tested that the measuring is right, that the higher storeys are like the lowest, and
+    that the sofa and the treads are drawn where they're measured. Nothing is said of the moments
+    between frames.
+- The loop comes back to where it began: 960 frames later the sofa is turned the same way, four
+  storeys straight up, everyone has the same duty and is at the same point in their stride, and the
+  scenery is on the same tracing. That the rest of the picture comes back is only tested.
+
+The compiler also checks that making a picture uses no clock, file or outside randomness, so a seed
+always makes the same film.
 
 ## What's only tested
-These are tried in every frame, for every length of sofa, mishap, build and gait that a seed can
-choose:
-- The sofa keeps its shape, and clears the wall, the pillar, the stairs and the obstacles.
-- Carriers have both hands on their corner and a foot on a tread. Planted feet don't slide, no limb is
-  stretched, and heads and hips clear the tower and the obstacles.
-- The sofa and the cousins' heads never jump, even where the loop joins.
+A seed chooses one of 288 routes. The tests try 36, which have every length of sofa with every pair
+of storeys that can follow one another, and all twelve changeovers at the loop's join.
 
-These are tried in every frame of those same routes, with one seed's crayon strokes:
-- The pillar, a curtain or the blanket is drawn over the helper's corner and the space under it.
+These are tried in every frame of those routes, for every build and gait, and every pastime:
+- Carriers have both hands on their corner and a foot on a tread. Planted feet don't slide, no
+  carrier's limb is stretched, nobody's head jumps, and the rider stays on the cushions.
+- No head, body, arm or leg is in the wall, the pillar, an obstacle or another cousin, and no carrier
+  is in the helper's place. The marbles may be trodden on.
+- No elbow, knee, hand or foot is in the sofa or the stairs.
+- The blanket's tail and middle keep out of the wall, the pillar and the obstacles, but for the
+  marbles.
+
+These are tried on the finished frames of those routes, each with one seed's family and strokes:
+- In every frame the pillar, a curtain or the blanket is drawn over the helper's corner and the space
+  under it, and neither the sofa nor the stairs behind show through.
+- Every frame has the sofa and just four people, with hands drawn on three corners, and each planted
+  foot on a tread that's colored in. Each face is in sight for much of the time.
+- Each cousin's thanks can be read, in a bubble that points at them.
+- The cat stares at the helper's corner, and dents are drawn under it.
+- The frames round the join match those a loop later, stroke for stroke.
 
 These are tried on samples:
-- The picture after the last frame matches the first, and the animation shows the same as the stills.
-- A seed repeats its film, and other seeds differ.
+- A still's SVG has just the frame's marks, in order and with solid fills, and the animation shows the
+  same as the stills. The tests read the SVG themselves, and don't open it in a browser.
+- Five names are listed, and only the fifth is scribbled out. Keepsakes have a place to spare.
+- Different seeds make different houses, families and sofas.
 
-Nothing checks that elbows, knees, hair and the blanket keep out of things.
+## What isn't checked
+- Between its joints, a limb can cut the edge of a cushion or a step. The rider's do, and so do the
+  shins of a cousin who waddles, by up to about 7 cm on a step.
+- Hair, skirts and what the rider holds are only drawn, and aren't kept out of things. Nor is the
+  blanket kept out of the sofa, the stairs or the cousins, or anybody out of the curtains.
 
 ## Where things are
 All in src/:
@@ -51,3 +83,6 @@ All in src/:
 - **How it looks:** house, scenery, obstacles, upholstery, family, figure, blanket, words and evidence.
   party and film put them in order.
 - **The materials:** geometry, colors, crayon, letters, flipbook and svg.
+- **The proofs** that aren't beside their code: clearance and looping.
+- **Tests with no module:** bodies keeps people and the blanket out of things. samples, watching and
+  viewer are helpers, for the routes to try, finished frames and reading SVG.

@@ -174,6 +174,9 @@ type Survey { passed: Bool }
 
 fn Survey.new() -> Survey { Survey { passed: flights.all(flight => is_safe(flight)) } }
 
+// If `survey.passed` is found to be false, some flight isn't safe, and the route that the prover
+// names may not be the one. `stet eval` of `flights.filter(flight => not is_safe(flight))` lists
+// them.
 const survey = Survey.new()
 
 // In every frame the sofa is one that keeps its shape and clears everything on the lowest storey,
