@@ -57,7 +57,7 @@ These are tried in every frame of those routes, for every build and gait, and ev
 
 These are tried on the finished frames of those routes, each with one seed's family and strokes:
 - In every frame the pillar, a curtain or the blanket is drawn over the helper's corner and the space
-  under it, and neither the sofa nor the stairs behind show through.
+  under it, and neither that corner nor the stairs behind show through.
 - Every frame has the sofa and just four people, with hands drawn on three corners, and each planted
   foot on a tread that's colored in. Each face is in sight for much of the time.
 - Each cousin's thanks can be read, in a bubble that points at them.
