@@ -192,6 +192,12 @@ test "the frames on either side of the join are the same a loop later, stroke fo
   }
 }
 
+fn sofa_of(film: Film) -> (upholstery.Upholstery, sofa.Length) {
+  (film.party.upholstery, film.party.route.length)
+}
+
+test "seeds 15 and 35 make different sofas" { expect sofa_of(Film(15)) != sofa_of(Film(35)) }
+
 test "neighboring seeds make different houses, families and sofas" {
   films = List.filled_by(40, seed => Film(seed))
   for i, film in films {
