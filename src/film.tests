@@ -198,16 +198,14 @@ fn sofa_of(film: Film) -> (upholstery.Upholstery, sofa.Length) {
 
 test "seeds 15 and 35 make different sofas" { expect sofa_of(Film(15)) != sofa_of(Film(35)) }
 
-test "neighboring seeds make different houses, families and sofas" {
-  films = List.filled_by(40, seed => Film(seed))
-  for i, film in films {
-    expect film == Film(i)
-    for other in films[..i] {
-      expect film.home != other.home and film.party.cousins != other.party.cousins
-      expect (film.party.upholstery, film.party.route.length, film.party.blanket)
-        != (other.party.upholstery, other.party.route.length, other.party.blanket)
-    }
-  }
+test "a seed always makes the same film" (seed: Int) { expect Film(seed) == Film(seed) }
+
+test "no two of a thousand seeds in a row make the same house, family or sofa" (seed: Int) {
+  first = min(seed, Int.max_value() - 999)
+  films = List.filled_by(1000, i => Film(first + i))
+  expect Set.of(films.map(film => sofa_of(film))).size == 1000
+  expect Set.of(films.map(film => film.home)).size == 1000
+  expect Set.of(films.map(film => film.party.cousins)).size == 1000
 }
 
 type Bit = Int where 0 <= it < 64
