@@ -8,6 +8,8 @@
   corner, so "the gap" is that corner and the space from there down to the stairs.
 - The spec has the sofa solid, and doesn't say how soft it is. The rider's arms and legs may press
   into the upholstery, so long as their elbows, knees, hands and feet stay outside it.
+- The spec has every seed make a different sofa, but there are only 1,296 sofas. They're dealt out in
+  turn, so seeds that are 1,296 apart have the same one, in another house and with another family.
 
 ## What must always hold
 1. The helper is never seen. In every frame, the pillar, a curtain or the blanket hides the gap.
@@ -18,7 +20,8 @@
 5. Whoever is carrying has both hands on the sofa and a foot on a tread, and a planted foot doesn't
    slide.
 6. Nobody can see where the loop joins.
-7. A seed always makes the same film, and another seed makes another.
+7. A seed always makes the same film, and another seed makes another. No two of a thousand seeds in a
+   row share a house, a family or a sofa.
 8. No cousin goes through another, and neither they nor the blanket go through the wall, the pillar
    or an obstacle, other than the marbles. Elbows, knees, hands and feet also keep out of the sofa and
    the stairs.
@@ -32,4 +35,5 @@
 - The near flight of stairs is only sketched until the cousins reach it, so that it doesn't hide them.
 - Faces are always drawn toward the viewer, and some letters are backward, on purpose.
 - Every seed has the dents, the scribbled name and the cat, and two of four keepsakes.
+- The carpet and the curtains are never the color of the sofa.
 - There's no sound.

@@ -68,7 +68,7 @@ These are tried on samples:
 - A still's SVG has just the frame's marks, in order and with solid fills, and the animation shows the
   same as the stills. The tests read the SVG themselves, and don't open it in a browser.
 - Five names are listed, and only the fifth is scribbled out. Keepsakes have a place to spare.
-- Different seeds make different houses, families and sofas.
+- No two of a thousand seeds in a row make the same house, family or sofa.
 
 ## What isn't checked
 - Between its joints, a limb can cut the edge of a cushion or a step. The rider's do, and so do the
@@ -82,7 +82,7 @@ All in src/:
   hiding.
 - **How it looks:** house, scenery, obstacles, upholstery, family, figure, blanket, words and evidence.
   party and film put them in order.
-- **The materials:** geometry, colors, crayon, letters, flipbook and svg.
+- **The materials:** dealer, geometry, colors, crayon, letters, flipbook and svg.
 - **The proofs** that aren't beside their code: clearance and looping.
 - **Tests with no module:** bodies keeps people and the blanket out of things. samples, watching and
   viewer are helpers, for the routes to try, finished frames and reading SVG.

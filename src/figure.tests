@@ -1,11 +1,11 @@
 import random
-import ./route
+import ./film { Film }
 
 test "the hands and the feet are drawn where the pose puts them" (seed: Int, frame: u16) {
   var rng = random.new(seed), sheet = Sheet(seed, 0)
   cousins = family.choose(edit rng, colors.red)
   cousin = cousins[rng.below(4)]
-  way_up = route.choose(edit rng)
+  way_up = Film(seed).party.route
   (body, couch) = (pose.carrying(way_up, cousin, Int(frame)), way_up.sofa(Int(frame)))
   draw(edit sheet, cousin, body, couch, Int(frame))
   for hand in body.hands {
@@ -24,7 +24,7 @@ test "the hands and the feet are drawn where the pose puts them" (seed: Int, fra
 test "arms and legs are drawn through the elbows and knees of the pose" (seed: Int, frame: u16) {
   var rng = random.new(seed), sheet = Sheet(seed, 0)
   cousin = family.choose(edit rng, colors.red)[rng.below(4)]
-  way_up = route.choose(edit rng)
+  way_up = Film(seed).party.route
   (body, couch) = (pose.carrying(way_up, cousin, Int(frame)), way_up.sofa(Int(frame)))
   draw(edit sheet, cousin, body, couch, Int(frame))
   tubes = sheet.marks.filter(mark => mark.ink.width == 11)

@@ -3,6 +3,7 @@ import random
 import ./blanket
 import ./colors
 import ./crayon { Mark, Sheet }
+import ./dealer { Dealer }
 import ./evidence { Evidence }
 import ./family
 import ./flipbook { Backdrop, Cel, Flipbook, Frame }
@@ -15,6 +16,7 @@ import ./party { Party }
 import ./rota { frames }
 import ./route
 import ./scenery
+import ./sofa
 import ./svg
 import ./tower
 import ./upholstery
@@ -31,10 +33,10 @@ pub data Film {
 
 // With no ports, neither this nor the pictures below can depend on anything but the seed.
 pub fn Film.new(seed: Int) -> Film uses nothing {
-  var rng = random.new(seed)
-  home = house.choose(edit rng)
-  way_up = route.choose(edit rng)
-  cloth = upholstery.choose(edit rng, home.carpet)
+  var rng = random.new(seed), sofas = Dealer(seed), houses = Dealer(seed)
+  cloth = upholstery.choose(edit sofas)
+  way_up = route.choose(edit rng, sofas.pick(sofa.Length.all))
+  home = house.choose(edit rng, edit houses, cloth.color)
   cousins = family.choose(edit rng, cloth.color)
   Film {
     seed,

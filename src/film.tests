@@ -1,5 +1,4 @@
 import ./geometry { Point }
-import ./sofa
 import ./viewer
 import ./watching { is_filled_with }
 
@@ -214,4 +213,9 @@ test "every bit of the seed counts, in the house and the family" (seed: Int, bit
   other = seed ^ if bit == 63 { Int.min_value() } else { 1 << bit }
   expect Film(seed).home != Film(other).home
   expect Film(seed).party.cousins != Film(other).party.cousins
+}
+
+test "the sofa stands out from the carpet and the curtains" (seed: Int) {
+  film = Film(seed)
+  expect not [film.home.carpet, film.home.curtains].has(film.party.upholstery.color)
 }

@@ -1,6 +1,7 @@
 // How a seed's house is decorated.
 import random
 import ./colors { Color }
+import ./dealer { Dealer }
 
 pub type Motif = bricks | stars | flowers | spots | hearts | zigzags
 pub type PillarStyle = stones | stripes | ivy
@@ -21,18 +22,20 @@ pub data House {
 
 pub fn pick<T: Copy>(edit rng: random.Rng, choices: [T]) -> T { choices[rng.below(choices.size)] }
 
-pub fn choose(edit rng: random.Rng) -> House {
+// The carpet and the curtains are never the color of the sofa, or it would be lost against them.
+pub fn choose(edit rng: random.Rng, edit dealer: Dealer, sofa_color: Color) -> House {
   papers = [colors.yellow, colors.sky, colors.lime, colors.pink, colors.orange, colors.teal]
-  fabrics = rng.sample([colors.red, colors.green, colors.blue, colors.purple, colors.teal], 2)
+  dyes = [colors.red, colors.green, colors.blue, colors.purple, colors.teal]
+  fabrics = rng.sample(dyes.filter(color => color != sofa_color), 2)
   House {
     walls: rng.sample(papers, 4),
-    motif: pick(edit rng, Motif.all),
-    pillar: pick(edit rng, [colors.gray, colors.tan, colors.yellow, colors.sky, colors.orange]),
-    pillar_style: pick(edit rng, PillarStyle.all),
+    pillar: dealer.pick([colors.gray, colors.tan, colors.yellow, colors.sky, colors.orange]),
+    motif: dealer.pick(Motif.all),
+    pillar_style: dealer.pick(PillarStyle.all),
     wood: pick(edit rng, [colors.tan, colors.tan, colors.brown, colors.gray]),
     carpet: fabrics[0],
     curtains: fabrics[1],
-    windows: pick(edit rng, WindowStyle.all),
-    weather: pick(edit rng, Weather.all),
+    windows: dealer.pick(WindowStyle.all),
+    weather: dealer.pick(Weather.all),
   }
 }

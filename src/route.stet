@@ -1,7 +1,6 @@
 // The sofa's way up the stairs: where it stops, and what goes wrong.
 import random
 import ./geometry { ease, sin }
-import ./house
 import ./rota { Beat, Corner, Rota }
 import ./sofa { Hold, Sofa }
 
@@ -30,7 +29,7 @@ const breather_frames = 22.0
 // `mishaps` has one for each corner, for the shift in which the helper has that corner.
 pub data Route { rota: Rota, length: sofa.Length, mishaps: [Mishap; 4] }
 
-pub fn choose(edit rng: random.Rng) -> Route {
+pub fn choose(edit rng: random.Rng, length: sofa.Length) -> Route {
   var order: [Corner; 4] = [:upper_outer, :upper_inner, :lower_inner, :lower_outer]
   rng.shuffle(edit order)
 
@@ -40,7 +39,7 @@ pub fn choose(edit rng: random.Rng) -> Route {
   rng.shuffle(edit right)
   Route {
     rota: Rota.of(order) else panic("a shuffle repeats no corner"),
-    length: house.pick(edit rng, sofa.Length.all),
+    length,
     mishaps: [left[0], left[1], right[0], right[1]],
   }
 }

@@ -1,3 +1,4 @@
+import ./film { Film }
 import ./samples { every_route, shell }
 import ./tower
 
@@ -43,8 +44,7 @@ test "the sofa waits while the cousins change places" {
 }
 
 test "a seed chooses only the changeovers that the other tests try" (seed: Int) {
-  var rng = random.new(seed)
-  chosen = choose(edit rng)
+  chosen = Film(seed).party.route
   expect samples.possible_routes().has(chosen)
   tried = every_route().flat_map(route => samples.features(route))
   expect samples.features(chosen).all(feature => tried.has(feature))

@@ -1,9 +1,8 @@
 // Draws the sofa, part by part, from the farthest to the nearest.
-import random
 import ./colors { Color }
 import ./crayon { Sheet }
+import ./dealer { Dealer }
 import ./geometry { Point, arc, blunt, hull, point, rectangle }
-import ./house { pick }
 import ./rota { Corner }
 import ./sofa { Sofa, arm_height, back_height, faces_viewer, half_depth, padding }
 import ./tower { project }
@@ -13,15 +12,14 @@ type Fabric = buttons | stripes | spots | checks
 
 pub data Upholstery { color: Color, trim: Color, back: Back, fabric: Fabric, cushions: Int }
 
-// The sofa is never the color of the carpet, or it would be lost against it.
-pub fn choose(edit rng: random.Rng, carpet: Color) -> Upholstery {
+pub fn choose(edit dealer: Dealer) -> Upholstery {
   choices = [colors.red, colors.orange, colors.green, colors.blue, colors.purple, colors.pink]
   Upholstery {
-    color: pick(edit rng, choices.filter(color => color != carpet)),
-    trim: pick(edit rng, [colors.yellow, colors.paper, colors.black]),
-    back: pick(edit rng, Back.all),
-    fabric: pick(edit rng, Fabric.all),
-    cushions: rng.between(2, 3),
+    color: dealer.pick(choices),
+    trim: dealer.pick([colors.yellow, colors.paper, colors.black]),
+    back: dealer.pick(Back.all),
+    fabric: dealer.pick(Fabric.all),
+    cushions: dealer.pick([2, 3]),
   }
 }
 

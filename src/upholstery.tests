@@ -1,13 +1,14 @@
-import ./route
+import ./film { Film }
 import ./samples
 
 test "the sofa that's drawn is solid, and no bigger than the one that clears the walls" (
   seed: Int,
   frame: u16,
 ) {
-  var rng = random.new(seed), sheet = Sheet(seed, 0)
-  couch = route.choose(edit rng).sofa(Int(frame))
-  choose(edit rng, colors.red).draw(edit sheet, couch, (edit _) => {})
+  party = Film(seed).party
+  couch = party.route.sofa(Int(frame))
+  var sheet = Sheet(seed, 0)
+  party.upholstery.draw(edit sheet, couch, (edit _) => {})
   expect crayon.hides(sheet.marks, project(couch.at(0.0, 0.0, 0.1)))
 
   bounds = hull(tower.project_all(samples.shell(couch)))
