@@ -79,3 +79,14 @@ test "each cousin's name, or else what they're saying, is written in the frame" 
     }
   }
 }
+
+test "a bubble that's squeezed against the edge of the page keeps off its speaker's forehead" {
+  (party, frame) = (Film(30).party, 740)
+  speaker = party.cousins[Int(party.route.rota.rider(2))]
+  expect speech(party.route, speaker, frame) == "WHO HAS THE\nOTHER CORNER?"
+
+  var sheet = Sheet(30, 0)
+  draw(edit sheet, party, frame)
+  forehead = project(party.pose(speaker, frame).head(speaker.build)) - point(0.0, 22.0)
+  expect not crayon.hides(sheet.marks, forehead)
+}
