@@ -23,26 +23,58 @@ test "there's a crayon letter for every name and every thanks" (seed: Int) {
   }
 }
 
+// The distance from a point to the nearest of a mark's strokes, or 0 if its fill covers the point.
+fn distance_to(mark: crayon.Mark, at: Point) -> F64 {
+  if crayon.hides([mark], at) { return 0.0 }
+
+  var least = F64.infinity()
+  for i in 1..mark.points.size {
+    (from, span) = (mark.points[i - 1], mark.points[i] - mark.points[i - 1])
+    share = ((at - from).dot(span) / span.length_squared()).clamp(0.0, 1.0)
+    least = min(least, (from + span * share - at).length())
+  }
+
+  least - F64(mark.ink.width) / 2.0
+}
+
 fn check_tags(party: Party, frame: Int) {
   scroll = F64(tower.scroll_to(party.route.bearing(frame)))
+  heads = party.cousins.map(cousin => project(party.pose(cousin, frame).head(cousin.build)))
   tags = tags_in(party, frame)
-  for tag in tags {
+  for i, tag in tags {
     expect tag.reach.x < tag.center.x < F64(flipbook.width) - tag.reach.x
     expect 80.0 + tag.reach.y < tag.center.y + scroll < 1070.0 - tag.reach.y
     for other in tags {
       offset = (other.head - tag.center).abs()
       expect offset.x > tag.reach.x or offset.y > tag.reach.y
     }
+
+    // The first mark is the paper that the words are written on.
+    var sheet = Sheet(0, frame)
+    tag.draw(edit sheet)
+    paper = sheet.marks[0]
+    for j, cousin in party.cousins {
+      expect distance_to(paper, heads[j]) > cousin.build.head * tower.pixels_per_metre
+    }
+
+    if not tag.is_speech { continue }
+    expect sheet.marks.any(
+      mark => mark.ink.fill == colors.paper
+        and mark.points.any(at => (at - heads[i]).length() < 40.0 and distance_to(paper, at) > 6.0)
+    )
   }
 }
 
-test "tags stay on the page, and off the faces" (seed: Int, frame: u16) {
+test "tags stay on the page and off the faces, and a bubble's tail points at its speaker" (
+  seed: Int,
+  frame: u16,
+) {
   check_tags(Film(seed).party, Int(frame))
 }
 
 // A tag lands on a face in few frames, so random ones seldom show it.
 test "tags stay off the faces all through a film" {
-  party = Film(each(0..12)).party
+  party = each(every_film()).party
   for frame in 0..rota.frames { check_tags(party, frame) }
 }
 
