@@ -61,6 +61,7 @@ These are tried on the finished frames of those routes, each with one seed's fam
 - Every frame has the sofa and just four people, with hands drawn on three corners, and each planted
   foot on a tread that's colored in. Each face is in sight for much of the time.
 - Each cousin's thanks can be read, in a bubble that points at them.
+- Names and bubbles keep off the faces and off each other, and every bubble has a tail.
 - The cat stares at the helper's corner, and dents are drawn under it.
 - The frames round the join match those a loop later, stroke for stroke.
 

@@ -55,9 +55,19 @@ const line_height = 30.0
 // A name or a speech bubble. `reach` is half its width and height.
 data Tag { text: Text, is_speech: Bool, color: Color, head: Point, center: Point, reach: Point }
 
-fn Tag.is_over(self, head: Point) -> Bool {
-  offset = (head - @center).abs()
-  offset.x < @reach.x + 14.0 and offset.y < @reach.y + 14.0
+// The radius of a tag's corners, and of the largest head with a little to spare.
+const rounding = 15.0
+const head_room = 36.0
+
+// A bubble stays farther from its own speaker, which leaves room for its tail.
+fn Tag.crowds(self, head: Point) -> Bool {
+  beyond = ((head - @center).abs() - @reach + rounding).max(point(0.0, 0.0))
+  beyond.length() - rounding < head_room + if @is_speech and head == @head { 12.0 } else { 0.0 }
+}
+
+fn Tag.overlaps(self, other: Tag) -> Bool {
+  overlap = @reach + other.reach - (@center - other.center).abs()
+  overlap.x > 0.0 and overlap.y > 0.0
 }
 
 // How far to move something at `offset` from another, so that they're `room` apart.
@@ -86,6 +96,24 @@ fn spread_out(edit tags: [Tag], sofa: Point) {
   }
 }
 
+// In a crowd, or at the edge of the page, the nudges can cancel out. This raises each tag until
+// it's off the faces and the tags that went before it. Bubbles go first, so it's names that make
+// way.
+fn lift_clear(edit tags: [Tag]) {
+  var settled = List<Tag>()
+  heads = tags.map(tag => tag.head)
+  for is_speech in [true, false] {
+    for edit tag in tags {
+      if tag.is_speech != is_speech { continue }
+      while heads.any(head => tag.crowds(head)) or settled.any(other => tag.overlaps(other)) {
+        tag.center.y -= 4.0
+      }
+
+      settled.push(tag)
+    }
+  }
+}
+
 fn tags_in(party: Party, frame: Int) -> List<Tag> {
   sofa = project(party.route.sofa(frame).at(0.0, 0.0, 0.35))
   var tags = List<Tag>()
@@ -104,13 +132,7 @@ fn tags_in(party: Party, frame: Int) -> List<Tag> {
   }
 
   spread_out(edit tags, sofa)
-
-  // In a crowd the nudges can cancel out, and leave a tag on a face.
-  heads = tags.map(tag => tag.head)
-  for edit tag in tags {
-    while heads.any(head => tag.is_over(head)) { tag.center.y -= 4.0 }
-  }
-
+  lift_clear(edit tags)
   tags
 }
 

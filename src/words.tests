@@ -57,6 +57,11 @@ fn check_tags(party: Party, frame: Int) {
       expect distance_to(paper, heads[j]) > cousin.build.head * tower.pixels_per_metre
     }
 
+    for other in tags[..i] {
+      apart = (other.center - tag.center).abs() - (other.reach + tag.reach)
+      expect max(apart.x, apart.y) >= 0.0
+    }
+
     if not tag.is_speech { continue }
     expect sheet.marks.any(
       mark => mark.ink.fill == colors.paper
