@@ -1,6 +1,7 @@
 // Checks that the cousins' whole bodies, and the blanket, keep out of things.
 import ./blanket
 import ./family { Cousin }
+import ./film { Film }
 import ./geometry { Spot, spot }
 import ./hiding
 import ./obstacles { Obstacle }
@@ -264,4 +265,11 @@ test "no carrier stands where the helper does" {
       }
     }
   })
+}
+
+test "a tall cousin's head stays out of the sofa's back as they slip down the stairs" {
+  (party, frame) = (Film(141).party, 841)
+  cousin = party.cousins[Int(Corner.lower_inner)]
+  expect cousin.build is :lanky and party.route.mishap(rota.shift_of(frame)) is :slip
+  expect not is_in_sofa(party.route.sofa(frame), party.pose(cousin, frame).head(cousin.build))
 }
