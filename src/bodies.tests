@@ -273,3 +273,29 @@ test "a tall cousin's head stays out of the sofa's back as they slip down the st
   expect cousin.build is :lanky and party.route.mishap(rota.shift_of(frame)) is :slip
   expect not is_in_sofa(party.route.sofa(frame), party.pose(cousin, frame).head(cousin.build))
 }
+
+// How far a spot is from the sofa's seat, arms and back, or 0 if it's in one of them.
+fn distance_from_sofa(couch: Sofa, at: Spot) -> F64 {
+  place = couch.measure(at)
+  (from_end, from_back) = (couch.length.half - place.x.abs(), sofa.half_depth + place.y)
+  outside = spot(-from_end, place.y.abs() - sofa.half_depth, -place.z).max(spot(0.0, 0.0, 0.0))
+  [seat, arm, back] = [
+    spot(0.0, 0.0, place.z - sofa.seat_height),
+    spot(from_end - sofa.padding, 0.0, place.z - sofa.arm_height),
+    spot(0.0, from_back - sofa.padding, place.z - sofa.back_height),
+  ].map(beyond => beyond.max(outside).length()) else panic("there are three")
+  min(seat, min(arm, back))
+}
+
+test "no part of anybody's head is in the sofa" {
+  set_time_limit(120s)
+  (route, cousins) = (each(every_route()), every_cousin())
+  for frame in 0..rota.frames {
+    couch = route.sofa(frame)
+    for corner in Corner.all {
+      candidates(route, cousins, corner, frame, (cousin, body) => {
+        expect distance_from_sofa(couch, body.head(cousin.build)) >= cousin.build.head
+      })
+    }
+  }
+}
