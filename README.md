@@ -51,7 +51,7 @@ These are tried in every frame of those routes, for every build and gait, and ev
   carrier's limb is stretched, nobody's head jumps, and the rider stays on the cushions.
 - No head, body, arm or leg is in the wall, the pillar, an obstacle or another cousin, and no carrier
   is in the helper's place. The marbles may be trodden on.
-- No elbow, knee, hand or foot is in the sofa or the stairs.
+- No head is in the sofa, and no elbow, knee, hand or foot is in the sofa or the stairs.
 - The blanket's tail and middle keep out of the wall, the pillar and the obstacles, but for the
   marbles.
 

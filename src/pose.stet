@@ -24,6 +24,16 @@ pub fn Pose.neck(self, build: family.Build) -> Spot { @hips + @spine * build.tor
 
 pub fn Pose.head(self, build: family.Build) -> Spot { @neck(build) + @spine * build.head * 0.9 }
 
+// Leans from the hips until the head is out of the sofa, and says whether there was any need to.
+pub fn Pose.lean_clear(edit self, build: family.Build, couch: Sofa) -> Bool {
+  for tries in 0..8 {
+    head = couch.push_ball_out(@head(build), build.head) else return tries > 0
+    @spine = (head - @hips).normalize_or_zero()
+  }
+
+  true
+}
+
 // An arm or a leg. Its `joint` is the elbow or the knee.
 pub data Limb { root: Spot, joint: Spot, end: Spot }
 
@@ -107,6 +117,17 @@ fn within_reach(place: Spot, anchor: Spot, reach: F64) -> Spot {
   anchor + offset.normalize_or_zero() * min(offset.length(), reach * 0.98)
 }
 
+// Moves the hips to where the arms and legs can all reach.
+fn Pose.draw_in_hips(edit self, build: family.Build, arm: F64) {
+  for _ in 0..8 {
+    for hand in @hands {
+      @hips = within_reach(@hips, hand - @spine * build.torso, arm)
+    }
+
+    for foot in @feet { @hips = within_reach(@hips, foot.at, build.leg) }
+  }
+}
+
 // How far to duck, from 0 to 1.
 fn ducking(route: Route, frame: Int, place: Spot) -> F64 {
   shift = rota.shift_of(frame)
@@ -139,17 +160,15 @@ pub fn carrying(route: Route, cousin: Cousin, frame: Int) -> Pose {
   spine =
     (up(cos(lean)) + facing * sin(lean) - here.side * swagger * walk.sway * 3.0).normalize_or_zero()
 
-  // Leaning sticks the bottom out, so that the head stays clear of the sofa. The arms and legs
-  // then pull the hips to where they can all reach.
+  // Leaning sticks the bottom out, which mostly keeps the head clear of the sofa. The arms and legs
+  // then pull the hips in, and if that brings the head too close, the cousin leans back.
   var hips = here.at - facing * sin(lean) * build.torso * 0.8 + here.side * swagger * walk.sway
   hips.z = floor + build.leg * (walk.tall - 0.3 * duck) + walk.bounce * swagger
+  var body = Pose { hips, spine, facing, hands, feet, mood: carrying_mood(route, frame) }
   for _ in 0..8 {
-    for hand in hands {
-      hips = within_reach(hips, hand - spine * build.torso, build.arm + 1.0 - holding)
-    }
-
-    for foot in feet { hips = within_reach(hips, foot.at, build.leg) }
+    body.draw_in_hips(build, build.arm + 1.0 - holding)
+    if not body.lean_clear(build, couch) { break }
   }
 
-  Pose { hips, spine, facing, hands, feet, mood: carrying_mood(route, frame) }
+  body
 }

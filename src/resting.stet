@@ -120,17 +120,20 @@ fn perched(couch: Sofa, cousin: Cousin) -> Pose {
 
 // Standing by their own corner with their hands off it, and bowing to it if it's time to.
 fn standing_by(route: Route, cousin: Cousin, frame: Int) -> Pose {
-  beat = F64(rota.beat_of(frame))
+  (couch, beat) = (route.sofa(frame), F64(rota.beat_of(frame)))
   var body = pose.carrying(route, cousin, frame)
   bow = ease(F64(thanks_beat + 1), F64(thanks_beat + 6), beat)
     * ease(F64(swap_beat - 6), F64(swap_beat - 11), beat)
-  body.spine = body.spine.mix(up(cos(48.0)) + body.facing * sin(48.0), bow).normalize_or_zero()
+
+  // The outer two are too near the sofa to bow straight at it, so their heads go beside it.
+  aim = level(body.facing + level(couch.out) * max(cousin.corner.out, 0.0) * 0.4)
+  body.spine = body.spine.mix(up(cos(48.0)) + aim * sin(48.0), bow).normalize_or_zero()
   body.mood = if beat < F64(swap_beat) { :polite } else { :cheerful }
 
   // One hand goes on the heart, and the other sweeps out behind. Afterward, both get a good shake.
   neck = body.neck(cousin.build)
   shake = up(0.08 * sin(beat * 90.0))
-  away = level(route.sofa(frame).along) * cousin.corner.along
+  away = level(couch.along) * cousin.corner.along
   free = if beat < F64(swap_beat) {
     [neck + body.facing * 0.1 - up(0.16), neck + away * 0.3 + up(0.5 * bow - 0.35)]
   } else {
@@ -179,9 +182,10 @@ fn intended_pose(route: Route, cousin: Cousin, frame: Int) -> Pose {
 
 pub fn resting(route: Route, cousin: Cousin, frame: Int) -> Pose {
   var body = intended_pose(route, cousin, frame)
+  couch = route.sofa(frame)
+  _ = body.lean_clear(cousin.build, couch)
 
   // Going straight from one pose to another would take the hands and feet through the sofa's arm.
-  couch = route.sofa(frame)
   for edit hand in body.hands { hand = couch.push_out(hand) }
   for edit foot in body.feet { foot.at = couch.push_out(foot.at) }
   body

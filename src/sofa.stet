@@ -99,4 +99,26 @@ pub fn Sofa.push_out(self, at: Spot) -> Spot {
   @at(nearest.x, nearest.y, nearest.z)
 }
 
+// Moves the middle of a ball straight away from the seat, the nearer arm and the back, until it's
+// clear of each. It gives none if the ball is clear already.
+pub fn Sofa.push_ball_out(self, center: Spot, radius: F64) -> Spot? {
+  var place = @measure(center), has_moved = false
+  half = @length.half
+  arm = if place.x < 0.0 { -half } else { half - padding }
+  for (low, high) in [
+    (spot(-half, -half_depth, 0.0), spot(half, half_depth, seat_height)),
+    (spot(arm, -half_depth, 0.0), spot(arm + padding, half_depth, arm_height)),
+    (spot(-half, -half_depth, 0.0), spot(half, padding - half_depth, back_height)),
+  ] {
+    nearest = place.max(low).min(high)
+    if (place - nearest).length() >= radius { continue }
+
+    // It goes a centimetre farther than it has to, so that it ends up clear and not just touching.
+    away = (place - nearest).normalize() else (place - low.mix(high, 0.5)).normalize_or_zero()
+    (place, has_moved) = (nearest + away * (radius + 0.01), true)
+  }
+
+  if has_moved { @at(place.x, place.y, place.z) } else { none }
+}
+
 pub fn faces_viewer(direction: Spot) -> Bool { direction.dot(tower.toward_viewer) > 0.0 }
