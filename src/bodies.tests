@@ -299,3 +299,15 @@ test "no part of anybody's head is in the sofa" {
     }
   }
 }
+
+fn is_in_stairs(couch: Sofa, at: Spot) -> Bool { at.z < tower.floor_under(at, couch.bearing).z }
+
+test "a small waddler's shins stay out of the next step as they duck under the beam" {
+  (party, frame) = (Film(13).party, 537)
+  (couch, cousin) = (party.route.sofa(frame), party.cousins[Int(Corner.lower_outer)])
+  expect cousin.gait is :waddle and party.route.mishap(rota.shift_of(frame)) is :duck
+  leg = party.pose(cousin, frame).leg(cousin, couch, each(0, 1))
+  for step in 0..=10 {
+    expect not is_in_stairs(couch, leg.joint.mix(leg.end, F64(step) / 10.0))
+  }
+}
