@@ -311,3 +311,30 @@ test "a small waddler's shins stay out of the next step as they duck under the b
     expect not is_in_stairs(couch, leg.joint.mix(leg.end, F64(step) / 10.0))
   }
 }
+
+fn check_above_stairs(couch: Sofa, from: Spot, to: Spot) {
+  // The stairs only climb, so they're highest under one of the ends.
+  highest = max(tower.floor_under(from, couch.bearing).z, tower.floor_under(to, couch.bearing).z)
+  if min(from.z, to.z) >= highest { return }
+  for step in 0..=20 {
+    expect not is_in_stairs(couch, from.mix(to, F64(step) / 20.0))
+  }
+}
+
+test "no leg goes through a step, anywhere from the hip to the toe" {
+  set_time_limit(120s)
+  (route, cousins) = (each(every_route()), every_cousin())
+  for frame in 0..rota.frames {
+    couch = route.sofa(frame)
+    for corner in Corner.all {
+      candidates(route, cousins, corner, frame, (cousin, body) => {
+        for i in 0..2 {
+          leg = body.leg(cousin, couch, i)
+          check_above_stairs(couch, leg.root, leg.joint)
+          check_above_stairs(couch, leg.joint, leg.end)
+          check_above_stairs(couch, leg.end, body.toe(i))
+        }
+      })
+    }
+  }
+}

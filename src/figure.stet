@@ -22,11 +22,10 @@ fn draw_legs(edit sheet: Sheet, cousin: Cousin, pose: Pose, couch: Sofa) {
     :stripes | :buttons => colors.mix(cousin.color, colors.black, 60)
   }
 
-  for i, foot in pose.feet {
+  for i in 0..2 {
     leg = pose.leg(cousin, couch, i)
     draw_tube(edit sheet, project_limb(leg), color)
-    toe = foot.at + pose.facing * 0.08 + pose.outward(i) * 0.04 + up(0.03)
-    sheet.line(tower.project_all([leg.end, toe]), colors.black, 14, 96)
+    sheet.line(tower.project_all([leg.end, pose.toe(i)]), colors.black, 14, 96)
   }
 }
 

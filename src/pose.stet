@@ -66,6 +66,11 @@ pub fn Pose.leg(self, cousin: Cousin, couch: Sofa, i: Int) -> Limb {
   Limb(@hips + @outward(i) * 0.05, heel, cousin.build.leg, bend, couch)
 }
 
+// The tip of the shoe on `feet[i]`.
+pub fn Pose.toe(self, i: Int) -> Spot {
+  @feet[i].at + @facing * 0.08 + @outward(i) * 0.04 + up(0.03)
+}
+
 // Where a corner's two hands go.
 pub fn grips(couch: Sofa, corner: Corner) -> [Spot; 2] {
   end = corner.along * couch.length.half
