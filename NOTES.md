@@ -24,7 +24,7 @@
    row share a house, a family or a sofa.
 8. No cousin goes through another, and neither they nor the blanket go through the wall, the pillar
    or an obstacle, other than the marbles. Heads, elbows, knees, hands and feet also keep out of the
-   sofa and the stairs.
+   sofa and the stairs, and no leg goes through a step.
 
 ## Other rules that a viewer would notice
 - Each cousin has a corner of their own. The helper takes the corner of whoever is resting.

@@ -51,7 +51,8 @@ These are tried in every frame of those routes, for every build and gait, and ev
   carrier's limb is stretched, nobody's head jumps, and the rider stays on the cushions.
 - No head, body, arm or leg is in the wall, the pillar, an obstacle or another cousin, and no carrier
   is in the helper's place. The marbles may be trodden on.
-- No head is in the sofa, and no elbow, knee, hand or foot is in the sofa or the stairs.
+- No head is in the sofa, and no elbow, knee, hand or foot is in the sofa or the stairs. No leg
+  goes through a step, measured along its middle from the hip to the toe.
 - The blanket's tail and middle keep out of the wall, the pillar and the obstacles, but for the
   marbles.
 
@@ -72,8 +73,7 @@ These are tried on samples:
 - No two of a thousand seeds in a row make the same house, family or sofa.
 
 ## What isn't checked
-- Between its joints, a limb can cut the edge of a cushion or a step. The rider's do, and so do the
-  shins of a cousin who waddles, by up to about 7 cm on a step.
+- Between its joints, a limb can cut the edge of a cushion. The rider's do.
 - Hair, skirts and what the rider holds are only drawn, and aren't kept out of things. Nor is the
   blanket kept out of the sofa, the stairs or the cousins, or anybody out of the curtains.
 

@@ -48,7 +48,10 @@ fn Gait.foot(self, frame: Int, offset: Int, sideways: F64, station_in: fn(Int) -
 
   share = F64(phase) / F64(@swing)
   var at = from.mix(to, share)
-  at.z = max(at.z, tower.floor_under(at, station_in(frame).bearing).z)
+
+  // The foot has to be above the next step by the time that its toe gets there.
+  bearing = tower.bearing_of(at, station_in(frame).bearing)
+  at.z = max(at.z, tower.floor_under(at + tower.uphill(bearing) * toe_room, bearing).z)
   Foot { at: at + up(@knees * sin(share * 180.0) * min(distance / 0.25, 1.0)), is_planted: false }
 }
 

@@ -63,12 +63,19 @@ pub fn Pose.outward(self, i: Int) -> Spot {
 pub fn Pose.leg(self, cousin: Cousin, couch: Sofa, i: Int) -> Limb {
   heel = @feet[i].at + up(if cousin.gait is :tiptoe { 0.1 } else { 0.04 })
   bend = @facing + @outward(i) * cousin.gait.stance * 2.5 + up(0.3)
-  Limb(@hips + @outward(i) * 0.05, heel, cousin.build.leg, bend, couch)
+  var leg = Limb(@hips + @outward(i) * 0.05, heel, cousin.build.leg, bend, couch)
+
+  // The knee comes up and back, if the shin would go through the edge of the next step.
+  while tower.cuts_step(leg.joint, leg.end, couch.bearing) {
+    leg.joint += (up(1.0) - tower.uphill(tower.bearing_of(heel, couch.bearing))) * 0.01
+  }
+
+  leg
 }
 
-// The tip of the shoe on `feet[i]`.
+// The tip of the shoe on `feet[i]`. It's within the room that a gait leaves for it.
 pub fn Pose.toe(self, i: Int) -> Spot {
-  @feet[i].at + @facing * 0.08 + @outward(i) * 0.04 + up(0.03)
+  @feet[i].at + @facing * 0.06 + @outward(i) * 0.03 + up(0.03)
 }
 
 // Where a corner's two hands go.

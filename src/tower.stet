@@ -39,6 +39,21 @@ pub fn floor_under(at: Spot, near: F64) -> Spot {
   spot(at.x, at.y, tread_height(tread_at(bearing_of(at, near))))
 }
 
+// The level direction in which the stairs climb, at a bearing.
+pub fn uphill(bearing: F64) -> Spot { around(bearing + 90.0, 1.0, 0.0) }
+
+// Whether the line between two spots that are above the stairs goes through the edge of a step.
+pub fn cuts_step(from: Spot, to: Spot, near: F64) -> Bool {
+  (first, last) = (tread_at(bearing_of(from, near)), tread_at(bearing_of(to, near)))
+  for tread in min(first, last) + 1..=max(first, last) {
+    across = uphill(F64(tread) * tread_angle)
+    (start, end) = (from.dot(across), to.dot(across))
+    if from.mix(to, start / (start - end)).z < tread_height(tread) { return true }
+  }
+
+  false
+}
+
 pub const pixels_per_metre = 160.0
 pub const storey_pixels = whole(storey_height * pixels_per_metre)
 
