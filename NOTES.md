@@ -6,8 +6,15 @@
   resting, and one lets go in the very frame in which the other takes hold.
 - The spec doesn't say how big the helper is. It's taken to be small enough to stand right under its
   corner, so "the gap" is that corner and the space from there down to the stairs.
-- The spec has the sofa solid, and doesn't say how soft it is. The rider's arms and legs may press
-  into the upholstery, so long as their elbows, knees, hands and feet stay outside it.
+- The spec has the sofa solid, and doesn't say how soft it is. Bodies, arms and legs may press into
+  the upholstery, so long as heads, elbows, knees, hands and feet stay outside it.
+- Should a cousin always be in sight while they speak? The one at the lower inner corner can bow behind
+  their neighbor for a second of their thanks (seed 7, frame 923), and "WHO HAS THE OTHER CORNER?" can
+  come from behind the pillar (seed 0, frame 815) or a curtain. To stop that, they'd have to stand
+  somewhere else, or another cousin would have to ask.
+- Should names and bubbles hold still? Each frame places them afresh, so a name hops to the other side
+  of its cousin some 17 times in a film, and a bubble about once in two films. They could glide
+  instead, but would then cross faces.
 - The spec has every seed make a different sofa, but there are only 1,296 sofas. They're dealt out in
   turn, so seeds that are 1,296 apart have the same one, in another house and with another family.
 

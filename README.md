@@ -48,7 +48,8 @@ of storeys that can follow one another, and all twelve changeovers at the loop's
 
 These are tried in every frame of those routes, for every build and gait, and every pastime:
 - Carriers have both hands on their corner and a foot on a tread. Planted feet don't slide, no
-  carrier's limb is stretched, nobody's head jumps, and the rider stays on the cushions.
+  carrier's limb is stretched, no head moves half a metre from one frame to the next, and the rider
+  stays on the cushions.
 - No head, body, arm or leg is in the wall, the pillar, an obstacle or another cousin, and no carrier
   is in the helper's place. The marbles may be trodden on.
 - No head is in the sofa, and no elbow, knee, hand or foot is in the sofa or the stairs. No leg
@@ -60,7 +61,8 @@ These are tried on the finished frames of those routes, each with one seed's fam
 - In every frame the pillar, a curtain or the blanket is drawn over the helper's corner and the space
   under it, and neither that corner nor the stairs behind show through.
 - Every frame has the sofa and just four people, with hands drawn on three corners, and each planted
-  foot on a tread that's colored in. Each face is in sight for much of the time.
+  foot on a tread that's colored in. Each face is in sight for at least 60% of its carrying, and 40%
+  of its ride and its thanks.
 - Each cousin's thanks can be read, in a bubble that points at them.
 - Names and bubbles keep off the faces and off each other, and every bubble has a tail.
 - The cat stares at the helper's corner, and dents are drawn under it.
@@ -73,9 +75,14 @@ These are tried on samples:
 - No two of a thousand seeds in a row make the same house, family or sofa.
 
 ## What isn't checked
-- Between its joints, a limb can cut the edge of a cushion. The rider's do.
-- Hair, skirts and what the rider holds are only drawn, and aren't kept out of things. Nor is the
-  blanket kept out of the sofa, the stairs or the cousins, or anybody out of the curtains.
+- Bodies, and limbs between their joints, aren't kept out of the upholstery. The rider sinks in by up
+  to 11 cm, and a carrier's chest by up to 8 cm. A ducking cousin's bottom can brush the step behind.
+- Hair, skirts and what the rider holds are only drawn, and aren't kept out of things. The drawing of
+  a cousin can stray about 10 cm over the wall.
+- The blanket isn't kept out of the sofa, the stairs or the cousins. Whoever bows to it may have
+  their head in its folds.
+- The curtains are drawn in front of everyone, and nothing is measured against them, not even the
+  sofa.
 
 ## Where things are
 All in src/:
