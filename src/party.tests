@@ -1,15 +1,12 @@
-import ./colors
 import ./crayon { Mark }
 import ./tower { project }
-import ./watching { every_film, is_filled_with, is_in_sight, middle, picture }
+import ./watching { every_film, is_cheek, is_filled_with, is_in_sight, middle, picture }
 
 fn is_face_of(cousin: Cousin, mark: Mark) -> Bool { is_filled_with(mark, cousin.skin, :fine) }
 
 fn is_palm_of(cousin: Cousin, mark: Mark) -> Bool {
   mark.ink.color == cousin.skin and mark.ink.width == 13
 }
-
-fn is_cheek(mark: Mark) -> Bool { mark.ink.color == colors.red and mark.ink.opacity == 40 }
 
 test "every frame has the sofa and four people, with hands on every corner but the helper's" {
   var film = each(every_film())

@@ -1,21 +1,29 @@
 // For tests that look at a film's finished frames, and not at what the code meant to draw.
 import ./colors { Color }
 import ./crayon { Mark }
+import ./family { Cousin }
 import ./film { Film }
 import ./flipbook { Backdrop }
 import ./geometry { Point, point }
 import ./letters
 import ./rota
 import ./samples
+import ./tower
 
-// A film for each of the sample routes, and each from a different seed. The cousins' skins are
-// colors that nothing else has, so that they can be picked out.
+// A seed's film, where the cousins' skins are colors that nothing else has, so that they can be
+// picked out.
+pub fn film_of(seed: Int) -> Film {
+  var made = Film(seed)
+  for i, edit cousin in made.party.cousins { cousin.skin = 0x104000 + i * 0x200000 }
+  made
+}
+
+// A film for each of the sample routes, and each from a different seed.
 pub fn every_film() -> List<Film> {
   var films = List<Film>()
   for seed, route in samples.every_route() {
-    var made = Film(seed)
+    var made = film_of(seed)
     made.party.route = route
-    for i, edit cousin in made.party.cousins { cousin.skin = 0x104000 + i * 0x200000 }
     films.push(made)
   }
 
@@ -32,6 +40,12 @@ pub fn solid_scenery(made: Film) -> List<Backdrop> {
   var backdrops = made.backdrops(made.frame(0).scroll, made.frame(rota.frames).scroll)
   for edit backdrop in backdrops { backdrop.marks.retain(mark => mark.ink.fill is not none) }
   backdrops
+}
+
+// All the scenery that's on the page in a frame.
+pub fn scenery_in(made: Film, number: Int) -> List<Backdrop> {
+  scroll = made.frame(number).scroll
+  made.backdrops(scroll, scroll)
 }
 
 // The marks of a frame over some scenery, from back to front.
@@ -54,6 +68,74 @@ pub fn middle(mark: Mark) -> Point {
 // Whether nothing solid is drawn over the middle of a mark.
 pub fn is_in_sight(marks: [Mark], index: Int) -> Bool {
   not crayon.hides(marks[index + 1..], middle(marks[index]))
+}
+
+// The distance from a point to the nearest of a mark's strokes, or 0 if its fill covers the point.
+pub fn distance_to(mark: Mark, at: Point) -> F64 {
+  if crayon.hides([mark], at) { return 0.0 }
+
+  var least = F64.infinity()
+  for i in 1..mark.points.size {
+    (from, span) = (mark.points[i - 1], mark.points[i] - mark.points[i - 1])
+    share = ((at - from).dot(span) / span.length_squared()).clamp(0.0, 1.0)
+    least = min(least, (from + span * share - at).length())
+  }
+
+  least - F64(mark.ink.width) / 2.0
+}
+
+// A face that was found among marks. `features` are the points that its eyes and mouth are drawn
+// through, and `end` is the index just after the mouth.
+pub data Face { center: Point, features: List<Point>, end: Int }
+
+pub fn is_cheek(mark: Mark) -> Bool { mark.ink.color == colors.red and mark.ink.opacity == 40 }
+
+// A face is drawn in this order: skin, hair, cheeks, eyes and mouth.
+pub fn find_face(marks: [Mark], cousin: Cousin) -> Face {
+  lips = colors.darker(colors.red)
+  skin = marks.find_where(mark => is_filled_with(mark, cousin.skin, :fine))
+    else panic("a cousin has no face")
+  cheek = skin + (marks[skin..].find_where(mark => is_cheek(mark)) else panic("it has no cheeks"))
+  mouth = cheek
+    + (marks[cheek..].find_where(mark => mark.ink.color == lips) else panic("it has no mouth"))
+  eyes = marks[cheek..mouth].filter(mark => mark.ink.color == colors.black)
+  expect eyes.size == 2
+  Face {
+    center: middle(marks[skin]),
+    features: eyes.flat_map(eye => eye.points) + marks[mouth].points,
+    end: mouth + 1,
+  }
+}
+
+// Whether a mark is over any part of the eyes or the mouth. Even a strand of hair counts, but not a
+// stroke that's as faint as the sketch of the near stairs.
+pub fn Face.is_under(self, mark: Mark) -> Bool {
+  mark.ink.opacity > 70
+    and distance_to(mark, @center) < 40.0
+    and @features.any(at => distance_to(mark, at) <= 0.0)
+}
+
+pub fn Face.is_in_sight(self, marks: [Mark]) -> Bool {
+  not marks[@end..].any(mark => @is_under(mark))
+}
+
+// A speech bubble that was found in a frame. Its speaker is the cousin whose color it's drawn in.
+pub data Bubble { speaker: Cousin }
+
+// A bubble is drawn as its paper and a line round that, and then its tail in the same way.
+pub fn find_bubbles(made: Film, number: Int) -> List<Bubble> {
+  marks =
+    made.frame(number).cels.filter(cel => cel.layer == tower.words_layer).flat_map(cel => cel.marks)
+  var bubbles = List<Bubble>(), next = 0
+  while marks[next..].find_where(mark => mark.ink.fill is not none) is some(skipped) {
+    paper = next + skipped
+    speaker = made.party.cousins.first_where(one => one.color == marks[paper + 1].ink.color)
+      else panic("a bubble is nobody's")
+    bubbles.push(Bubble { speaker })
+    next = paper + 4
+  }
+
+  bubbles
 }
 
 // Some words that were found among marks. `end` is the index just after their last stroke.

@@ -1,5 +1,5 @@
 import ./film { Film }
-import ./watching { every_film, find_writing }
+import ./watching { distance_to, every_film, film_of, find_bubbles, find_face, find_writing }
 
 test "each cousin says thanks aloud, and each mishap gets a shout" (seed: Int) {
   party = Film(seed).party
@@ -21,20 +21,6 @@ test "there's a crayon letter for every name and every thanks" (seed: Int) {
       letters.write(edit sheet, line, point(0.0, 0.0), letter_height, cousin.color)
     }
   }
-}
-
-// The distance from a point to the nearest of a mark's strokes, or 0 if its fill covers the point.
-fn distance_to(mark: crayon.Mark, at: Point) -> F64 {
-  if crayon.hides([mark], at) { return 0.0 }
-
-  var least = F64.infinity()
-  for i in 1..mark.points.size {
-    (from, span) = (mark.points[i - 1], mark.points[i] - mark.points[i - 1])
-    share = ((at - from).dot(span) / span.length_squared()).clamp(0.0, 1.0)
-    least = min(least, (from + span * share - at).length())
-  }
-
-  least - F64(mark.ink.width) / 2.0
 }
 
 fn check_tags(party: Party, frame: Int) {
@@ -126,4 +112,18 @@ test "a bubble that's squeezed against the edge of the page keeps off its speake
   draw(edit sheet, party, frame)
   forehead = project(party.pose(speaker, frame).head(speaker.build)) - point(0.0, 22.0)
   expect not crayon.hides(sheet.marks, forehead)
+}
+
+// Checks that whoever has a bubble in a finished frame can be seen.
+fn check_speakers(film: Film, scenery: [flipbook.Backdrop], frame: Int) {
+  for bubble in find_bubbles(film, frame) {
+    marks = watching.picture(film, scenery, frame)
+    expect find_face(marks, bubble.speaker).is_in_sight(marks)
+  }
+}
+
+test "no words come from behind the blanket or the pillar" {
+  (seed, frame) = each((0, 122), (0, 815), (26, 750))
+  film = film_of(seed)
+  check_speakers(film, watching.scenery_in(film, frame), frame)
 }
