@@ -42,6 +42,17 @@ pub fn solid_scenery(made: Film) -> List<Backdrop> {
   backdrops
 }
 
+// A stroke that's no stronger than the sketch of the near stairs can be seen through.
+fn is_opaque(mark: Mark) -> Bool { mark.ink.opacity > 70 }
+
+// A film's scenery, with only the fills and the strokes that could be drawn over a face.
+pub fn opaque_scenery(made: Film) -> List<Backdrop> {
+  var backdrops = made.backdrops(made.frame(0).scroll, made.frame(rota.frames).scroll)
+  backdrops.retain(backdrop => backdrop.layer > tower.wall_layer)
+  for edit backdrop in backdrops { backdrop.marks.retain(mark => is_opaque(mark)) }
+  backdrops
+}
+
 // All the scenery that's on the page in a frame.
 pub fn scenery_in(made: Film, number: Int) -> List<Backdrop> {
   scroll = made.frame(number).scroll
@@ -107,10 +118,9 @@ pub fn find_face(marks: [Mark], cousin: Cousin) -> Face {
   }
 }
 
-// Whether a mark is over any part of the eyes or the mouth. Even a strand of hair counts, but not a
-// stroke that's as faint as the sketch of the near stairs.
+// Whether a mark is over any part of the eyes or the mouth. Even a strand of hair counts.
 pub fn Face.is_under(self, mark: Mark) -> Bool {
-  mark.ink.opacity > 70
+  is_opaque(mark)
     and distance_to(mark, @center) < 40.0
     and @features.any(at => distance_to(mark, at) <= 0.0)
 }

@@ -1,4 +1,5 @@
 import ./film { Film }
+import ./samples
 import ./watching { distance_to, every_film, film_of, find_bubbles, find_face, find_writing }
 
 test "each cousin says thanks aloud, and each mishap gets a shout" (seed: Int) {
@@ -126,4 +127,64 @@ test "no words come from behind the blanket or the pillar" {
   (seed, frame) = each((0, 122), (0, 815), (26, 750))
   film = film_of(seed)
   check_speakers(film, watching.scenery_in(film, frame), frame)
+}
+
+test "whoever has a bubble can be seen, all through a film" {
+  set_time_limit(120s)
+  film = each(every_film())
+  scenery = watching.opaque_scenery(film)
+  for frame in 0..rota.frames {
+    if rota.beat_of(frame) < rota.stop_beat { check_speakers(film, scenery, frame) }
+  }
+}
+
+// What one cousin says without a break, in the frames `from..to`.
+data Utterance { speaker: rota.Corner, text: Text, from: Int, to: Int }
+
+fn utterances(route: Route, cousins: [Cousin], shift: Int) -> List<Utterance> {
+  var heard = List<Utterance>()
+  for cousin in cousins {
+    for frame in shift * rota.shift_frames..(shift + 1) * rota.shift_frames {
+      text = speech(route, cousin, frame) else continue
+      if edit heard.last() is some(last)
+          and (last.speaker, last.text, last.to) == (cousin.corner, text, frame) {
+        last.to += 1
+      } else {
+        heard.push(Utterance { speaker: cousin.corner, text, from: frame, to: frame + 1 })
+      }
+    }
+  }
+
+  heard
+}
+
+// So a speaker can't be kept in sight by cutting their words short, or by passing them along.
+test "on every route, each thing is said once, by one cousin, and for long enough" {
+  (route, cousins) = (each(samples.possible_routes()), Film(0).party.cousins)
+  for shift in 0..4 {
+    (heard, mishap) = (utterances(route, cousins, shift), route.mishap(shift))
+    expect heard.size == if shift == 3 { 4 } else { 3 }
+
+    shout = heard.first_where(said => said.text == cry(mishap)) else panic("nobody shouts")
+    expect shout.to - shout.from >= flipbook.frames_per_second
+    for frame in shout.from..shout.to {
+      expect -70.0 < route.bearing(frame) - F64(shift) * 360.0 - mishap.bearing < 25.0
+    }
+
+    (start, rider) = (shift * rota.shift_frames, route.rota.rider(shift))
+    (thanks, next) = (cousins[Int(rider)].thanks, route.rota.rider(shift + 1))
+    expect heard.has(Utterance { speaker: rider, text: thanks, from: start + 192, to: start + 216 })
+    expect heard.has(Utterance {
+      speaker: next,
+      text: "MY TURN",
+      from: start + 216,
+      to: start + 226,
+    })
+
+    if shift < 3 { continue }
+    question =
+      heard.first_where(said => said.text == "WHO HAS THE\nOTHER CORNER?") else panic("nobody asks")
+    expect question.to - question.from >= 2 * flipbook.frames_per_second
+    for frame in question.from..question.to { expect route.is_at_breather(frame) }
+  }
 }
