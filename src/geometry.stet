@@ -51,6 +51,16 @@ expect encloses(oval(point(5.0, 5.0), 4.0, 2.0), point(8.0, 5.0))
 expect not encloses(oval(point(5.0, 5.0), 4.0, 2.0), point(5.0, 8.0))
 expect nearest(-1.4) == -1 and whole(-1.4) == -2
 
+// How far a point is from the nearest part of the line between two others.
+pub fn distance_to_line(at: Point, from: Point, to: Point) -> F64 {
+  way = (to - from).normalize_or_zero()
+  (from + way * (at - from).dot(way).clamp(0.0, (to - from).length()) - at).length()
+}
+
+expect distance_to_line(point(2.0, 3.0), point(0.0, 0.0), point(4.0, 0.0)) == 3.0
+expect distance_to_line(point(7.0, 4.0), point(0.0, 0.0), point(4.0, 0.0)) == 5.0
+expect distance_to_line(point(3.0, 4.0), point(0.0, 0.0), point(0.0, 0.0)) == 5.0
+
 // A place in the tower, in metres from the foot of the pillar. x runs to the right, y toward the
 // viewer and z up.
 pub type Spot = vectors.Vec3<F64>

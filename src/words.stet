@@ -6,7 +6,7 @@ import ./flipbook
 import ./geometry { Point, point }
 import ./letters
 import ./party { Party }
-import ./rota
+import ./rota { Beat, Corner }
 import ./route { Mishap, Route }
 import ./tower { project }
 
@@ -17,12 +17,24 @@ table cry(mishap: Mishap) -> Str {
   :slip    => "WHOA!"
 }
 
-// They shout as they come up to an obstacle, and for as long as they're losing ground.
-fn is_worth_a_shout(route: Route, frame: Int) -> Bool {
-  shift = rota.shift_of(frame)
-  mishap = route.mishap(shift)
-  if mishap is :slip { return route.bearing(frame) < route.bearing(frame - 9) - 1.0 }
-  -34.0 < route.bearing(frame) - F64(shift) * 360.0 - mishap.bearing < 1.0
+// Who shouts about a mishap, and in which beats.
+data Shout { speaker: Corner, from: Beat, to: Beat }
+
+// Whoever shouts has to be in sight throughout, with no other face just behind theirs. That depends
+// on where the mishap is, and on which corner has the blanket. The upper outer cousin leads the
+// way, and calls out before they're lost in the crowd.
+table shout(mishap: Mishap, helper: Corner) -> Shout {
+  :duck or :squeeze | :lower_outer => Shout { speaker: :lower_inner, from: 22, to: 48 }
+  :duck or :squeeze | _            => Shout { speaker: :upper_outer, from: 9, to: 20 }
+  :heave            | :upper_inner => Shout { speaker: :upper_outer, from: 108, to: 120 }
+  :heave            | _            => Shout { speaker: :upper_inner, from: 133, to: 149 }
+  :slip             | _            => Shout { speaker: :lower_outer, from: 127, to: 139 }
+}
+
+// In a breather the helper's end of the sofa is hidden, so the question comes from the other end.
+table asker(helper: Corner) -> Corner {
+  :upper_outer or :upper_inner => :lower_inner
+  :lower_outer or :lower_inner => :upper_inner
 }
 
 // What a cousin is saying, with a line break where the bubble needs one.
@@ -37,12 +49,12 @@ fn speech(route: Route, cousin: Cousin, frame: Int) -> Text? {
     :riding | :climbing_down | :climbing_up => return none
   }
 
-  // Whoever has just had a rest has the breath to shout.
-  if cousin.corner != route.rota.rider(shift - 1) { return none }
-  if is_worth_a_shout(route, frame) { return cry(route.mishap(shift)) }
+  (mishap, helper) = (route.mishap(shift), route.rota.rider(shift))
+  Shout { speaker, from, to } = shout(mishap, helper)
+  if cousin.corner == speaker and from <= rota.beat_of(frame) < to { return cry(mishap) }
 
   // It takes them until the last storey to wonder.
-  if shift.floor_mod(4) == 3 and route.is_at_breather(frame) {
+  if cousin.corner == asker(helper) and shift.floor_mod(4) == 3 and route.is_at_breather(frame) {
     "WHO HAS THE\nOTHER CORNER?"
   } else {
     none
@@ -136,7 +148,8 @@ fn tags_in(party: Party, frame: Int) -> List<Tag> {
   tags
 }
 
-fn Tag.draw(self, edit sheet: Sheet) {
+// A name has no pointer if it would cross one of the faces in `speakers`.
+fn Tag.draw(self, edit sheet: Sheet, speakers: [Point]) {
   way = (@head - @center).normalize_or_zero()
   (edge, tip) = (@center + (way / @reach).normalize_or_zero() * @reach, @head - way * 40.0)
   if @is_speech {
@@ -156,7 +169,8 @@ fn Tag.draw(self, edit sheet: Sheet) {
   } else {
     half = point(@reach.x - 14.0, 0.0)
     sheet.line([@center - half, @center + half], colors.paper, 34, 78)
-    if (tip - edge).dot(way) > 8.0 {
+    is_in_the_way = speakers.any(head => geometry.distance_to_line(head, edge, tip) < head_room)
+    if (tip - edge).dot(way) > 8.0 and not is_in_the_way {
       sheet.line([edge + way * 3.0, tip], colors.mix(@color, colors.black, 30), 3)
     }
   }
@@ -169,5 +183,7 @@ fn Tag.draw(self, edit sheet: Sheet) {
 }
 
 pub fn draw(edit sheet: Sheet, party: Party, frame: Int) {
-  for tag in tags_in(party, frame).sorted_by(tag => tag.is_speech) { tag.draw(edit sheet) }
+  tags = tags_in(party, frame)
+  speakers = tags.filter(tag => tag.is_speech).map(tag => tag.head)
+  for tag in tags.sorted_by(tag => tag.is_speech) { tag.draw(edit sheet, speakers) }
 }

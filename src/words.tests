@@ -38,7 +38,7 @@ fn check_tags(party: Party, frame: Int) {
 
     // The first mark is the paper that the words are written on.
     var sheet = Sheet(0, frame)
-    tag.draw(edit sheet)
+    tag.draw(edit sheet, [])
     paper = sheet.marks[0]
     for j, cousin in party.cousins {
       expect distance_to(paper, heads[j]) > cousin.build.head * tower.pixels_per_metre
@@ -105,11 +105,12 @@ test "each cousin's name, or else what they're saying, is written in the frame" 
 }
 
 test "a bubble that's squeezed against the edge of the page keeps off its speaker's forehead" {
-  (party, frame) = (Film(30).party, 740)
-  speaker = party.cousins[Int(party.route.rota.rider(2))]
-  expect speech(party.route, speaker, frame) == "WHO HAS THE\nOTHER CORNER?"
+  (seed, frame) = each((30, 740), (257, 447))
+  party = Film(seed).party
+  speaker = party.cousins.first_where(cousin => speech(party.route, cousin, frame) is not none)
+    else panic("nobody is speaking")
 
-  var sheet = Sheet(30, 0)
+  var sheet = Sheet(seed, 0)
   draw(edit sheet, party, frame)
   forehead = project(party.pose(speaker, frame).head(speaker.build)) - point(0.0, 22.0)
   expect not crayon.hides(sheet.marks, forehead)
@@ -139,7 +140,7 @@ test "whoever has a bubble can be seen, all through a film" {
 }
 
 // What one cousin says without a break, in the frames `from..to`.
-data Utterance { speaker: rota.Corner, text: Text, from: Int, to: Int }
+data Utterance { speaker: Corner, text: Text, from: Int, to: Int }
 
 fn utterances(route: Route, cousins: [Cousin], shift: Int) -> List<Utterance> {
   var heard = List<Utterance>()
