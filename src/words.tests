@@ -189,3 +189,10 @@ test "on every route, each thing is said once, by one cousin, and for long enoug
     for frame in question.from..question.to { expect route.is_at_breather(frame) }
   }
 }
+
+test "a cousin who bows behind their neighbor is seen giving thanks" {
+  (seed, frame, name) = each((7, 921, "PIP"), (13, 681, "KOFI"))
+  film = film_of(seed)
+  expect find_bubbles(film, frame).map(bubble => bubble.speaker.name) == [name]
+  check_speakers(film, watching.scenery_in(film, frame), frame)
+}
