@@ -1,5 +1,9 @@
+import ./figure
 import ./film { Film }
+import ./hiding
 import ./samples
+import ./scenery { draw_curtain }
+import ./sofa { Length }
 import ./watching { distance_to, every_film, film_of, find_bubbles, find_face, find_writing }
 
 test "each cousin says thanks aloud, and each mishap gets a shout" (seed: Int) {
@@ -134,8 +138,56 @@ test "whoever has a bubble can be seen, all through a film" {
   set_time_limit(120s)
   film = each(every_film())
   scenery = watching.opaque_scenery(film)
-  for frame in 0..rota.frames {
-    if rota.beat_of(frame) < rota.stop_beat { check_speakers(film, scenery, frame) }
+  for frame in 0..rota.frames { check_speakers(film, scenery, frame) }
+}
+
+test "whoever has a bubble can be seen, in any seed" (seed: Int, nth: u8) {
+  film = film_of(seed)
+  spoken = List
+    .filled_by(rota.frames, frame => frame)
+    .filter(
+      frame => film.party.cousins.any(cousin => speech(film.party.route, cousin, frame) is not none)
+    )
+  frame = spoken[Int(nth) % spoken.size]
+  check_speakers(film, watching.scenery_in(film, frame), frame)
+}
+
+fn drawing_of(party: Party, cousin: Cousin, frame: Int) -> List<crayon.Mark> {
+  var sheet = Sheet(0, frame)
+  figure.draw(edit sheet, cousin, party.pose(cousin, frame), party.route.sofa(frame), frame)
+  sheet.marks
+}
+
+// A changeover is crowded, and it may take one pair of builds and gaits, and one hairstyle, to hide
+// a face. A few dozen families would miss that.
+test "in a changeover, no speaker is behind a curtain or any cousin who could be beside them" {
+  set_time_limit(120s)
+  (length, rider, next) = (each(Length.all), each(Corner.all), each(Corner.all))
+  if rider == next { return }
+  route = samples.possible_routes().first_where(
+    one => (one.length, one.rota.rider(0), one.rota.rider(1)) == (length, rider, next)
+  ) else panic("anybody can follow anybody")
+  (film, cousins) = (Film(0), samples.every_cousin())
+  party = Party { ..film.party, route }
+  for frame in rota.thanks_beat..rota.climb_beat {
+    var sheet = Sheet(0, frame)
+    for storey in 0..2 {
+      if hiding.curtain(route, storey) is some(panel) { draw_curtain(edit sheet, film.home, panel) }
+    }
+
+    var in_front = sheet.marks, faces = List<watching.Face>()
+    speaker = route.rota.resting(frame)
+    for cousin in cousins {
+      if cousin.corner == speaker {
+        faces.push(find_face(drawing_of(party, cousin, frame), cousin))
+      } else if cousin.corner.along == speaker.along and cousin.corner.out > 0.0 {
+        for hair in family.Hair.all {
+          in_front.append(drawing_of(party, Cousin { ..cousin, hair }, frame))
+        }
+      }
+    }
+
+    for face in faces { expect not in_front.any(mark => face.is_under(mark)) }
   }
 }
 
