@@ -3,7 +3,7 @@ import ./family { Cousin }
 import ./gait { Foot, Station }
 import ./geometry { Spot, cos, ease, level, sin, spot, up }
 import ./obstacles { Obstacle }
-import ./rota { Corner }
+import ./rota { Corner, climb_beat, swap_beat, thanks_beat }
 import ./route { Route }
 import ./sofa { Sofa, half_depth }
 import ./tower
@@ -102,18 +102,64 @@ table standing_room(corner: Corner) -> (F64, F64) {
 // 0 to 1.
 fn retreat(route: Route, corner: Corner, frame: Int) -> F64 {
   if route.rota.resting(frame) != corner { return 0.0 }
-  ease(2.0, 8.0, F64(rota.beat_of(frame) - rota.swap_beat).abs())
+  ease(2.0, 8.0, F64(rota.beat_of(frame) - swap_beat).abs())
 }
+
+// How far a cousin is into the bow that goes with their thanks, from 0 to 1.
+pub fn bow(frame: Int) -> F64 {
+  beat = F64(rota.beat_of(frame))
+  ease(F64(thanks_beat + 1), F64(thanks_beat + 6), beat)
+    * ease(F64(swap_beat - 6), F64(swap_beat - 11), beat)
+}
+
+// How far back a cousin's retreat takes them, and how much farther they go while they bow. They're
+// speaking, so their face has to stay between the sofa or their neighbor on one side, and a curtain
+// or their neighbor on the other.
+table step_back(corner: Corner) -> (F64, F64) {
+  :upper_outer => (0.0, 0.2)
+  :upper_inner => (0.1, 0.28)
+  :lower_inner => (0.2, 0.35)
+  :lower_outer => (0.0, 0.5)
+}
+
+// This is 1 from one beat to another, and takes a few frames to rise from 0 and to fall again.
+fn during(from: Int, to: Int, frame: Int) -> F64 {
+  beat = F64(rota.beat_of(frame))
+  ease(F64(from - 8), F64(from), beat) * ease(F64(to + 8), F64(to), beat)
+}
+
+// In a changeover, the lower outer cousin edges round to the front of the sofa, or they and their
+// neighbor would be cheek to cheek. This goes from 0 to 1.
+fn edging(corner: Corner, frame: Int) -> F64 {
+  if corner is :lower_outer { during(thanks_beat, climb_beat, frame) } else { 0.0 }
+}
+
+// The upper outer cousin crouches while the one behind them speaks. This goes from 0 to 1.
+fn crouching(route: Route, corner: Corner, frame: Int) -> F64 {
+  if corner != :upper_outer { return 0.0 }
+  shift = rota.shift_of(frame)
+  if route.rota.rider(shift) is :upper_inner { return during(thanks_beat, swap_beat, frame) }
+  if route.rota.rider(shift + 1) is :upper_inner {
+    during(swap_beat, climb_beat, frame)
+  } else {
+    0.0
+  }
+}
+
+// How high a crouching cousin's hips are over the stairs, however tall they are.
+const crouch_height = 0.28
 
 fn station(route: Route, corner: Corner, frame: Int) -> Station {
   couch = route.sofa(frame)
   ahead = level(couch.along)
   (room, beside) = standing_room(corner)
-  back = retreat(route, corner, frame)
-  past = room + 0.2 * back
+  (standing, bowing) = step_back(corner)
+  back = retreat(route, corner, frame) * (standing + bowing * bow(frame))
+  edged = edging(corner, frame)
+  past = room + back - 0.24 * edged
 
   // The wall curves in behind the outer two, so they can't step straight back.
-  aside = beside - if corner.out > 0.0 { 0.07 * back } else { 0.0 }
+  aside = beside + 0.12 * edged - if corner.out > 0.0 { 0.35 * back } else { 0.0 }
   outward = spot(-ahead.y, ahead.x, 0.0)
   overhang = max(couch.top.dot(outward) * corner.out, 0.0) * 0.3
   at = couch.corner(corner)
@@ -176,6 +222,7 @@ pub fn carrying(route: Route, cousin: Cousin, frame: Int) -> Pose {
   // then pull the hips in, and if that brings the head too close, the cousin leans back.
   var hips = here.at - facing * sin(lean) * build.torso * 0.8 + here.side * swagger * walk.sway
   hips.z = floor + build.leg * (walk.tall - 0.3 * duck) + walk.bounce * swagger
+  hips.z += (floor + crouch_height - hips.z) * crouching(route, cousin.corner, frame)
   var body = Pose { hips, spine, facing, hands, feet, mood: carrying_mood(route, frame) }
   for _ in 0..8 {
     body.draw_in_hips(build, build.arm + 1.0 - holding)

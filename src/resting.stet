@@ -122,8 +122,7 @@ fn perched(couch: Sofa, cousin: Cousin) -> Pose {
 fn standing_by(route: Route, cousin: Cousin, frame: Int) -> Pose {
   (couch, beat) = (route.sofa(frame), F64(rota.beat_of(frame)))
   var body = pose.carrying(route, cousin, frame)
-  bow = ease(F64(thanks_beat + 1), F64(thanks_beat + 6), beat)
-    * ease(F64(swap_beat - 6), F64(swap_beat - 11), beat)
+  bow = pose.bow(frame)
 
   // The outer two are too near the sofa to bow straight at it, so their heads go beside it.
   aim = level(body.facing + level(couch.out) * max(cousin.corner.out, 0.0) * 0.4)
