@@ -130,7 +130,8 @@ pub fn Face.is_in_sight(self, marks: [Mark]) -> Bool {
 }
 
 // A speech bubble that was found in a frame. Its speaker is the cousin whose color it's drawn in.
-pub data Bubble { speaker: Cousin }
+// `tip` is the end of its tail.
+pub data Bubble { speaker: Cousin, tail: Mark, tip: Point }
 
 // A bubble is drawn as its paper and a line round that, and then its tail in the same way.
 pub fn find_bubbles(made: Film, number: Int) -> List<Bubble> {
@@ -141,7 +142,9 @@ pub fn find_bubbles(made: Film, number: Int) -> List<Bubble> {
     paper = next + skipped
     speaker = made.party.cousins.first_where(one => one.color == marks[paper + 1].ink.color)
       else panic("a bubble is nobody's")
-    bubbles.push(Bubble { speaker })
+    tail = marks[paper + 2]
+    tip = tail.points.max_by(at => distance_to(marks[paper], at)) else panic("a tail has points")
+    bubbles.push(Bubble { speaker, tail, tip })
     next = paper + 4
   }
 

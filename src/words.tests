@@ -248,3 +248,13 @@ test "a cousin who bows behind their neighbor is seen giving thanks" {
   expect find_bubbles(film, frame).map(bubble => bubble.speaker.name) == [name]
   check_speakers(film, watching.scenery_in(film, frame), frame)
 }
+
+test "the upper outer cousin's thanks don't point at the cousin above them" {
+  (film, frame) = (film_of(435), 688)
+  [bubble] = find_bubbles(film, frame) else panic("there's one bubble")
+  expect bubble.speaker.corner is :upper_outer
+  marks = watching.picture(film, [], frame)
+  above = find_face(marks, film.party.cousins[Int(Corner.upper_inner)])
+  expect (bubble.tip - find_face(marks, bubble.speaker).center).length()
+    < (bubble.tip - above.center).length()
+}
