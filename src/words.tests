@@ -120,11 +120,30 @@ test "a bubble that's squeezed against the edge of the page keeps off its speake
   expect not crayon.hides(sheet.marks, forehead)
 }
 
-// Checks that whoever has a bubble in a finished frame can be seen.
+// Checks that whoever has a bubble in a finished frame can be seen, and that its tail can't be
+// taken for anybody else's, the helper's least of all.
 fn check_speakers(film: Film, scenery: [flipbook.Backdrop], frame: Int) {
+  couch = film.party.route.sofa(frame)
+  corner = couch.corner(film.party.route.rota.resting(frame))
+  floor = tower.floor_under(corner, couch.bearing)
   for bubble in find_bubbles(film, frame) {
     marks = watching.picture(film, scenery, frame)
-    expect find_face(marks, bubble.speaker).is_in_sight(marks)
+    face = find_face(marks, bubble.speaker)
+    expect face.is_in_sight(marks)
+
+    distance = (bubble.tip - face.center).length()
+    expect distance < 40.0
+    for step in 0..=20 {
+      expect distance < (bubble.tip - project(floor.mix(corner, F64(step) / 20.0))).length()
+    }
+
+    // Even a face that's hidden counts.
+    for cousin in film.party.cousins {
+      if cousin == bubble.speaker { continue }
+      other = find_face(marks, cousin)
+      expect distance < (bubble.tip - other.center).length()
+      expect not other.is_under(bubble.tail)
+    }
   }
 }
 
@@ -134,14 +153,14 @@ test "no words come from behind the blanket or the pillar" {
   check_speakers(film, watching.scenery_in(film, frame), frame)
 }
 
-test "whoever has a bubble can be seen, all through a film" {
+test "every bubble plainly comes from a cousin who's in sight, all through a film" {
   set_time_limit(120s)
   film = each(every_film())
   scenery = watching.opaque_scenery(film)
   for frame in 0..rota.frames { check_speakers(film, scenery, frame) }
 }
 
-test "whoever has a bubble can be seen, in any seed" (seed: Int, nth: u8) {
+test "every bubble plainly comes from a cousin who's in sight, in any seed" (seed: Int, nth: u8) {
   film = film_of(seed)
   spoken = List
     .filled_by(rota.frames, frame => frame)
