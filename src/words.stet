@@ -64,8 +64,27 @@ fn speech(route: Route, cousin: Cousin, frame: Int) -> Text? {
 const letter_height = 21.0
 const line_height = 30.0
 
-// A name or a speech bubble. `reach` is half its width and height.
-data Tag { text: Text, is_speech: Bool, color: Color, head: Point, center: Point, reach: Point }
+// The side of a speaker's head that has no other face near it, which is where their bubble goes.
+table bubble_side(speaker: Corner, is_changeover: Bool, mishap: Mishap) -> Point {
+  :upper_outer | true  | _                 => point(1.0, -0.15)
+  :lower_inner | true  | _                 => point(-1.0, -1.0)
+  :lower_outer | true  | _                 => point(-0.2, -1.0)
+  :upper_outer | false | :duck or :squeeze => point(0.9, -1.0)
+  :lower_inner | false | _                 => point(-1.0, 0.0)
+  _            | _     | _                 => point(0.0, -1.0)
+}
+
+// A name or a speech bubble. `reach` is half its width and height, and `side` is the direction from
+// the head in which it starts out. A bubble's tail ends on that side, even if the bubble is moved.
+data Tag {
+  text: Text,
+  is_speech: Bool,
+  color: Color,
+  head: Point,
+  side: Point,
+  center: Point,
+  reach: Point,
+}
 
 // The radius of a tag's corners, and of the largest head with a little to spare.
 const rounding = 15.0
@@ -88,7 +107,7 @@ fn shove(offset: Point, room: Point) -> Point {
   scaled.normalize_or_zero() * max(1.15 - scaled.length(), 0.0) * room
 }
 
-// Nudges the tags off each other, the cousins and the sofa, and keeps them on the page.
+// Nudges the names off the other tags, the cousins and the sofa, and keeps every tag on the page.
 fn spread_out(edit tags: [Tag], sofa: Point) {
   for _ in 0..30 {
     for i in 0..tags.size {
@@ -101,7 +120,7 @@ fn spread_out(edit tags: [Tag], sofa: Point) {
         }
       }
 
-      moved = center + push * 0.4
+      moved = if tags[i].is_speech { center } else { center + push * 0.4 }
       tags[i].center =
         point(moved.x.clamp(reach.x + 8.0, F64(flipbook.width) - reach.x - 8.0), moved.y)
     }
@@ -128,6 +147,8 @@ fn lift_clear(edit tags: [Tag]) {
 
 fn tags_in(party: Party, frame: Int) -> List<Tag> {
   sofa = project(party.route.sofa(frame).at(0.0, 0.0, 0.35))
+  is_changeover = rota.beat_of(frame) >= rota.stop_beat
+  mishap = party.route.mishap(rota.shift_of(frame))
   var tags = List<Tag>()
   for cousin in party.cousins {
     head = project(party.pose(cousin, frame).head(cousin.build))
@@ -138,9 +159,23 @@ fn tags_in(party: Party, frame: Int) -> List<Tag> {
       lines.map(line => letters.width(line, letter_height)).max() else panic("a tag has no words")
     padding = if said is none { point(4.0, 0.0) } else { point(24.0, 17.0) }
     reach = point(widest, F64(lines.size) * line_height) / 2.0 + padding
-    away = (head - sofa) / 110.0 + point(0.0, if said is none { -0.9 } else { -2.5 })
-    center = head + away.normalize_or_zero() * (reach + 56.0)
-    tags.push(Tag { text, is_speech: said is not none, color: cousin.color, head, center, reach })
+    away = if said is none {
+      (head - sofa) / 110.0 + point(0.0, -0.9)
+    } else {
+      bubble_side(cousin.corner, is_changeover, mishap)
+    }
+
+    side = away.normalize_or_zero()
+    center = head + side * (reach + 56.0)
+    tags.push(Tag {
+      text,
+      is_speech: said is not none,
+      color: cousin.color,
+      head,
+      side,
+      center,
+      reach,
+    })
   }
 
   spread_out(edit tags, sofa)
@@ -150,8 +185,9 @@ fn tags_in(party: Party, frame: Int) -> List<Tag> {
 
 // A name has no pointer if it would cross one of the faces in `speakers`.
 fn Tag.draw(self, edit sheet: Sheet, speakers: [Point]) {
-  way = (@head - @center).normalize_or_zero()
-  (edge, tip) = (@center + (way / @reach).normalize_or_zero() * @reach, @head - way * 40.0)
+  target = if @is_speech { @head + @side * 34.0 } else { @head }
+  way = (target - @center).normalize_or_zero()
+  edge = @center + (way / @reach).normalize_or_zero() * @reach
   if @is_speech {
     bubble = geometry.blunt(
       geometry.rectangle(-1.0, -1.0, 1.0, 1.0).map(at => @center + at * @reach),
@@ -161,7 +197,7 @@ fn Tag.draw(self, edit sheet: Sheet, speakers: [Point]) {
     sheet.outline(bubble, @color)
     tail = [
       edge - way * 6.0 + way.perpendicular() * 11.0,
-      tip + way * 6.0,
+      target,
       edge - way * 6.0 - way.perpendicular() * 11.0,
     ]
     sheet.cover(tail, colors.paper)
@@ -169,6 +205,7 @@ fn Tag.draw(self, edit sheet: Sheet, speakers: [Point]) {
   } else {
     half = point(@reach.x - 14.0, 0.0)
     sheet.line([@center - half, @center + half], colors.paper, 34, 78)
+    tip = target - way * 40.0
     is_in_the_way = speakers.any(head => geometry.distance_to_line(head, edge, tip) < head_room)
     if (tip - edge).dot(way) > 8.0 and not is_in_the_way {
       sheet.line([edge + way * 3.0, tip], colors.mix(@color, colors.black, 30), 3)
