@@ -1,4 +1,6 @@
 import ./crayon { Mark }
+import ./film { Film }
+import ./gait { Gait }
 import ./tower { project }
 import ./watching { every_film, is_cheek, is_filled_with, is_in_sight, middle, picture }
 
@@ -53,4 +55,51 @@ test "each cousin's face is in sight for much of their carrying, their ride and 
     least_share = if duty is :carrying { 0.6 } else { 0.4 }
     expect F64(looks.count(is_seen => is_seen)) >= least_share * F64(looks.size)
   }
+}
+
+// The last stretch of a shift, where nothing holds the cousins up.
+const walk_from = 158
+const walk_to = 176
+
+// Other tests see that feet are drawn where their poses put them.
+test "each cousin steps in the rhythm of their own gait, and lifts their feet as high" {
+  (party, shift) = (each(every_film() + [Film(7)]).party, each(0..4))
+  for cousin in party.cousins {
+    if cousin.corner == party.route.rota.rider(shift) { continue }
+    walk = cousin.gait
+    for i, offset in [0, walk.right] {
+      var highest = 0.0
+      for frame in shift * rota.shift_frames + walk_from..shift * rota.shift_frames + walk_to {
+        foot = party.pose(cousin, frame).feet[i]
+        expect foot.is_planted != (0 < (frame - offset) % walk.frames < walk.swing)
+        highest = max(highest, foot.at.z - tower.floor_under(foot.at, party.route.bearing(frame)).z)
+      }
+
+      // A foot that's about to land on the next step is lifted from there.
+      expect 0.8 * walk.knees < highest <= walk.knees + tower.rise + 1e-9
+    }
+  }
+}
+
+test "no two gaits move a cousin's feet, hips or back in the same way" {
+  (party, corner) = (Film(7).party, each(Corner.all))
+  first = (if corner == party.route.rota.rider(0) { rota.shift_frames } else { 0 }) + walk_from
+  walks = Gait.all.map(walk => {
+    cousin = Cousin { ..party.cousins[Int(corner)], gait: walk }
+    List.filled_by(walk_to - walk_from, i => party.pose(cousin, first + i))
+  })
+
+  for i, one in walks {
+    for other in walks[..i] {
+      expect one.map(body => body.feet) != other.map(body => body.feet)
+      expect one.map(body => body.hips) != other.map(body => body.hips)
+      expect one.map(body => body.spine) != other.map(body => body.spine)
+    }
+  }
+}
+
+test "in seed 7 there are four different gaits, and Tess marches" {
+  cousins = Film(7).party.cousins
+  expect Set.of(cousins.map(cousin => cousin.gait)).size == 4
+  expect cousins.any(cousin => cousin.name == "TESS" and cousin.gait is :march)
 }
