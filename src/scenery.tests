@@ -1,8 +1,9 @@
 import ./crayon { Mark }
+import ./film { Film }
 import ./flipbook
 import ./geometry { encloses }
 import ./rota
-import ./watching { every_film, is_filled_with }
+import ./watching { every_film, is_filled_with, middle }
 
 const wood: Color = 0x00ff80
 
@@ -59,4 +60,67 @@ test "every planted foot has its shoe drawn on a tread that's been colored in" {
       }
     }
   }
+}
+
+// What two tracings of a drawing have in common: the inks, and the number of points in each fill
+// and thin line, which tells one motif or window from another. A scribble's number varies.
+fn outline_of(marks: [Mark]) -> List<(crayon.Ink, Int)> {
+  marks.map(mark => (mark.ink, if mark.ink.width <= 3 { mark.points.size } else { 0 }))
+}
+
+// Checks that some cel begins with a tracing of a drawing, and in the same place.
+fn check_shown(shown: [flipbook.Cel], draw: fn(edit Sheet)) {
+  var sheet = Sheet(0, 0)
+  draw(edit sheet)
+  (wanted, place) = (outline_of(sheet.marks), middle(sheet.marks[0]))
+  expect shown.any(
+    cel => outline_of(cel.marks).starts_with(wanted)
+      and (middle(cel.marks[0]) - place).length() < 60.0
+  )
+}
+
+test "every part of the house is drawn from the seed's own choices" (seed: Int) {
+  film = Film(seed)
+  shown = flipbook.flatten(film.backdrops(0, 4000), [], rota.frames - 1)
+  for storey in 0..tower.storeys {
+    check_shown(shown, (edit sheet) => draw_wall(edit sheet, film.home, storey))
+    check_shown(shown, (edit sheet) => draw_window(edit sheet, film.home, storey))
+    check_shown(shown, (edit sheet) => draw_pillar(edit sheet, film.home, storey))
+    if hiding.curtain(film.party.route, storey) is some(panel) {
+      check_shown(shown, (edit sheet) => draw_curtain(edit sheet, film.home, panel))
+    }
+
+    tread = storey * tower.treads_per_storey
+    check_shown(shown, (edit sheet) => sketch_tread(edit sheet, film.home, tread))
+    check_shown(shown, (edit sheet) => draw_tread(edit sheet, film.home, tread))
+  }
+}
+
+// The wallpaper of each storey that's on the page in a frame.
+fn wallpaper(film: Film, frame: Int) -> List<List<(crayon.Ink, Int)>> {
+  flipbook.flatten(watching.scenery_in(film, frame), [], frame)
+    .filter(cel => cel.layer == tower.wallpaper_layer)
+    .map(cel => outline_of(cel.marks))
+}
+
+test "the houses of seeds 7 and 11 have different wallpaper" {
+  (seven, eleven) = (wallpaper(Film(7), 921), wallpaper(Film(11), each(281, 921)))
+  expect not seven.is_empty() and not seven.any(wall => eleven.has(wall))
+}
+
+test "each of the house's choices shows on the page" {
+  film = Film(7)
+  home = film.home
+  other = each(
+    House { ..home, walls: home.walls.reversed() },
+    House { ..home, motif: if home.motif is :stars { :hearts } else { :stars } },
+    House { ..home, pillar: 0x010203 },
+    House { ..home, pillar_style: if home.pillar_style is :ivy { :stones } else { :ivy } },
+    House { ..home, wood: 0x010203 },
+    House { ..home, carpet: 0x010203 },
+    House { ..home, curtains: 0x010203 },
+    House { ..home, windows: if home.windows is :round { :square } else { :round } },
+    House { ..home, weather: if home.weather is :night { :sunny } else { :night } },
+  )
+  expect Film { ..film, home: other }.still(921) != film.still(921)
 }
