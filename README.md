@@ -46,7 +46,11 @@ always makes the same film.
 A seed chooses one of 288 routes. The tests try 36, which have every length of sofa with every pair
 of storeys that can follow one another, and all twelve changeovers at the loop's join.
 
-These are tried in every frame of those routes, for every build and gait, and every pastime:
+All 288 are tried for what's said. Each mishap gets one shout of a second or more, the question is
+asked once for two seconds or more, and thanks and "MY TURN" have their own frames. Each has one
+speaker.
+
+These are tried in every frame of the 36 routes, for every build and gait, and every pastime:
 - Carriers have both hands on their corner and a foot on a tread. Planted feet don't slide, no
   carrier's limb is stretched, no head moves half a metre from one frame to the next, and the rider
   stays on the cushions.
@@ -57,24 +61,35 @@ These are tried in every frame of those routes, for every build and gait, and ev
 - The blanket's tail and middle keep out of the wall, the pillar and the obstacles, but for the
   marbles.
 
+In every changeover, with every length of sofa, the speaker's eyes and mouth are clear of the
+curtains and of the outer cousin beside them. That's tried for every build and gait of both, and
+every hairstyle.
+
 These are tried on the finished frames of those routes, each with one seed's family and strokes:
 - In every frame the pillar, a curtain or the blanket is drawn over the helper's corner and the space
   under it, and neither that corner nor the stairs behind show through.
 - Every frame has the sofa and just four people, with hands drawn on three corners, and each planted
   foot on a tread that's colored in. Each face is in sight for at least 60% of its carrying, and 40%
   of its ride and its thanks.
+- In every frame with a bubble, nothing is drawn over its speaker's eyes or mouth, not even a hair,
+  unless it's as faint as the sketched stairs. Its tail keeps off the other faces, and ends nearer
+  the speaker's than any other, or the helper's place. Frames of random seeds are tried too.
 - Each cousin's thanks can be read, in a bubble that points at them.
 - Names and bubbles keep off the faces and off each other, and every bubble has a tail.
+- Each obstacle is drawn in the place that the sofa is measured against.
 - The cat stares at the helper's corner, and dents are drawn under it.
 - The frames round the join match those a loop later, stroke for stroke.
 
 These are tried on samples:
 - A still's SVG has just the frame's marks, in order and with solid fills, and the animation shows the
   same as the stills. The tests read the SVG themselves, and don't open it in a browser.
+- Each cousin steps in the rhythm of their own gait, and no two gaits move a cousin alike.
+- The walls, windows, pillar, curtains and stairs are drawn from the seed's own house.
 - Five names are listed, and only the fifth is scribbled out. Keepsakes have a place to spare.
 - No two of a thousand seeds in a row make the same house, family or sofa.
 
 ## What isn't checked
+NOTES.md allows all of these, and no test holds them to the figures.
 - Bodies, and limbs between their joints, aren't kept out of the upholstery. The rider sinks in by up
   to 11 cm, and a carrier's chest by up to 8 cm. A ducking cousin's bottom can brush the step behind.
 - Hair, skirts and what the rider holds are only drawn, and aren't kept out of things. The drawing of
