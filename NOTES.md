@@ -1,13 +1,13 @@
 # Notes
 
 ## Open questions
-- How far may a cousin brush a step? The owner allows as much as README.md gave, but it gave a
-  figure only for the wall. It's taken to mean as far as they did then. With the hips measured as a
-  ball as wide as the body, that's 7 cm at worst (seed 196, frame 497).
+- Is a reader that stops a failed write? When it's reading standard output, the run ends quietly with
+  141, as it always has. Any other failed write exits with 1, even to a named pipe whose reader stops.
 
 ## What must always hold
-1. The helper is never seen. In every frame, the pillar, a curtain or the blanket hides the gap. The
-   helper fits right under its corner, so the gap is that corner and the space down to the stairs.
+1. The helper is never seen, in any format or at any width. In every frame, the pillar, a curtain or
+   the blanket hides the gap. The helper fits right under its corner, so the gap is that corner and
+   the space down to the stairs.
 2. One cousin is always resting, and all four corners are always held. The cushions may be empty in
    a changeover: whoever has no hand on the sofa is resting, and one lets go as the other takes
    hold.
@@ -16,10 +16,10 @@
    anything on them.
 5. Whoever is carrying has both hands on the sofa and a foot on a tread, and a planted foot doesn't
    slide.
-6. Nobody can see where the loop joins.
-7. A seed always makes the same film, and another seed makes another. No two of a thousand seeds in a
-   row share a house, a family or a sofa. There are 1,296 sofas, which is enough, so seeds that far
-   apart have the same one.
+6. Nobody can see or hear where the loop joins. What's ringing at the end carries on at the start.
+7. A seed always makes the same film and sound, and another seed makes another. No two of a thousand
+   seeds in a row share a house, a family or a sofa. There are 1,296 sofas, which is enough, so seeds
+   that far apart have the same one.
 8. No cousin goes through another, and neither they nor the blanket go through the wall, the pillar
    or an obstacle, other than the marbles. Heads, elbows, knees, hands and feet also keep out of the
    sofa and the stairs, and no leg goes through a step. These don't count as going through
@@ -27,11 +27,13 @@
    - Upholstery is soft, so bodies, arms and legs may press into it.
    - The blanket gives way to whatever touches it.
    - Curtains hang between the viewer and the stairs, so nothing collides with them.
-   - A ducking cousin's bottom may brush the step behind, and a cousin's drawing may stray about 10
-     cm over the wall. That's only crayon going over the lines.
+   - A ducking cousin's bottom may brush the step behind by 7 cm, and a cousin's drawing may stray
+     about 10 cm over the wall. That's only crayon going over the lines.
 9. Whoever is speaking can be seen, and nothing ever seems to come from the helper. In every frame
    with a bubble, its speaker's eyes and mouth are in sight, and its tail ends nearer their face
    than any other face, even a hidden one, or the gap. A bubble keeps one speaker from start to end.
+10. Sound and picture keep in step. Every step and voice belongs to something in that frame, and the
+    helper never has a voice. The sound never clips.
 
 ## Other rules that a viewer would notice
 - Each cousin has a corner and a gait of their own. The helper takes the corner of whoever is
@@ -53,4 +55,17 @@
 - Faces are always drawn toward the viewer, and some letters are backward, on purpose.
 - Every seed has the dents, the scribbled name and the cat, and two of four keepsakes.
 - The carpet and the curtains are never the color of the sofa.
-- There's no sound.
+- The scenery trembles, as everything else does.
+- The blanket's tail is cloth. It hangs in uneven folds, sways, and crumples where it drags, plainly
+  apart from the carriers.
+- A PPM picture looks as the SVG still does in a browser, and is the same alone or in the whole film.
+  At width 900 the film takes no longer to make than to watch, in under 500 MB.
+
+## Other rules that a listener would notice
+- A cousin's step starts in the frame in which that foot comes down on a tread, and each gait sounds
+  different. Feet that ride or stay planted are silent.
+- The helper's steps are unlike any gait's. There's one with each new dent while the sofa travels, up
+  or down, and none in a frame in which it starts, stops or stands still.
+- Each bubble is wordless babble that lasts through its frames and no longer, above the steps. Each
+  cousin has a voice of their own. Shouts are louder, and the question rises.
+- Each mishap has its own noise, which swells and fades as they go into it and out. None is a bump.

@@ -91,7 +91,8 @@ These are tried on samples:
 ## What isn't checked
 NOTES.md allows all of these, and no test holds them to the figures.
 - Bodies, and limbs between their joints, aren't kept out of the upholstery. The rider sinks in by up
-  to 11 cm, and a carrier's chest by up to 8 cm. A ducking cousin's bottom can brush the step behind.
+  to 11 cm, and a carrier's chest by up to 8 cm. A ducking cousin's bottom can brush the step behind,
+  by up to 7 cm.
 - Hair, skirts and what the rider holds are only drawn, and aren't kept out of things. The drawing of
   a cousin can stray about 10 cm over the wall.
 - The blanket isn't kept out of the sofa, the stairs or the cousins. Whoever bows to it may have
