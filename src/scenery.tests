@@ -124,3 +124,20 @@ test "each of the house's choices shows on the page" {
   )
   expect Film { ..film, home: other }.still(921) != film.still(921)
 }
+
+// This follows what a viewer gets from frame to frame, and so catches tracings that are all alike
+// as well as ones that aren't shown in turn.
+test "every piece of scenery trembles, five times a second" (seed: Int, start: u8) {
+  backdrops = Film(seed).backdrops(0, 4000)
+  for frame in Int(start)..Int(start) + 6 {
+    was = flipbook.flatten(backdrops, [], frame)
+    now = flipbook.flatten(backdrops, [], frame + 2)
+    expect now.size > 100
+    for cel in now { expect not was.has(cel) }
+  }
+}
+
+test "the title and the list of names tremble too" (seed: Int) {
+  (film, frame) = (Film(seed), each(0..6))
+  expect film.captions(flipbook.tracing_in(frame)) != film.captions(flipbook.tracing_in(frame + 2))
+}
