@@ -7,25 +7,29 @@ import ./geometry { Point, point }
 // The coverage of a pixel that's wholly inside a shape.
 const full = 256
 
-// The columns `from..to` of a row.
+// The columns or the rows `from..to`.
 data Span { from: Int, to: Int }
 
 // A shape is first gathered in `coverage`, and then painted all at once, so that it's no darker
-// where it crosses itself. `touched` says which part of each row it has reached.
+// where it crosses itself. `rows` are the ones it has reached, and `touched` has the part of each.
 pub type Canvas {
   pub readonly width: Int,
   pub readonly height: Int,
   pub readonly pixels: List<u32>,  // Colors, row by row from the top.
   coverage: List<i32>,
+  rows: Span,
   touched: List<Span>,
 }
 
 pub fn Canvas.new(width: Int, height: Int, color: Color) -> Canvas {
+  require width >= lanes
+
   Canvas {
     width,
     height,
     pixels: List.filled(width * height, u32(color)),
     coverage: List.filled(width * height, i32(0)),
+    rows: Span { from: height, to: 0 },
     touched: List.filled(height, Span { from: width, to: 0 }),
   }
 }
@@ -37,22 +41,11 @@ fn pixels_between(low: F64, high: F64, count: Int) -> Span {
   Span { from: (low + 0.5).to_int_clamped(0, count), to: (high + 0.5).to_int_clamped(0, count) }
 }
 
-// Covers part of a row by how near each pixel is to a line. The line runs along `way`, and the
-// first pixel is at `offset` from its start.
-simd fn cover_near(edit row: [i32], offset: Point, way: Point, radius: F32) {
-  (x, y, way_x, way_y) = (F32(offset.x), F32(offset.y), F32(way.x), F32(way.y))
-  per_length = F32(1.0 / max(way.length_squared(), 1e-9))
-  most = min(2.0 * radius, 1.0)
-  for i, edit covered in row {
-    across = x + F32(i)
-    share = ((across * way_x + y * way_y) * per_length).clamp(0.0, 1.0)
-    (dx, dy) = (across - way_x * share, y - way_y * share)
-    inside = min(radius + 0.5 - (dx * dx + dy * dy).sqrt(), most)
-    covered = max(covered, i32((inside * F32(full)).to_int_clamped(0, full)))
-  }
-}
+// A stroke covers this many pixels of a row at once, which is what fits in a vector.
+const lanes = 8
 
-fn Canvas.cover_line(edit self, from: Point, to: Point, radius: F64) {
+// Covers each pixel by how near it is to a line.
+simd fn Canvas.cover_line(edit self, from: Point, to: Point, radius: F64) {
   (way, reach) = (to - from, radius + 0.5)
   (left, right) = (min(from.x, to.x) - reach, max(from.x, to.x) + reach)
   rows = pixels_between(min(from.y, to.y) - reach, max(from.y, to.y) + reach, @height)
@@ -64,23 +57,33 @@ fn Canvas.cover_line(edit self, from: Point, to: Point, radius: F64) {
     (way.x / way.y, reach * way.length() / way.y.abs())
   }
 
+  (way_x, way_y) = (F32(way.x), F32(way.y))
+  per_length = F32(1.0 / max(way.length_squared(), 1e-9))
+  (edge, most) = (F32(reach), F32(min(2.0 * radius, 1.0)))
+  @rows.widen(rows.from, rows.to)
   for y in rows.from..rows.to {
-    middle = from.x + (F64(y) + 0.5 - from.y) * slope
+    down = F64(y) + 0.5 - from.y
+    middle = from.x + down * slope
     span = pixels_between(max(middle - half, left), min(middle + half, right), @width)
-    if span.from >= span.to { continue }
-    @touched[y].widen(span.from, span.to)
-    cover_near(
-      edit @coverage[y * @width + span.from..y * @width + span.to],
-      point(F64(span.from) + 0.5, F64(y) + 0.5) - from,
-      way,
-      F32(radius),
-    )
+    for wanted in span.from..span.to by lanes {
+      x = min(wanted, @width - lanes)
+      @touched[y].widen(x, x + lanes)
+      edit block = @coverage[y * @width + x..][..lanes]
+      start = F32(F64(x) + 0.5 - from.x)
+      for k in 0..lanes {
+        across = start + F32(k)
+        share = ((across * way_x + F32(down) * way_y) * per_length).clamp(0.0, 1.0)
+        (dx, dy) = (across - way_x * share, F32(down) - way_y * share)
+        inside = min(edge - (dx * dx + dy * dy).sqrt(), most)
+        block[k] = max(block[k], i32((inside * F32(full)).to_int_clamped(0, full)))
+      }
+    }
   }
 }
 
 // Mixes `share` 256ths of one color into another. Red and blue are far enough apart to be done
 // together.
-pub inline fn blend(under: u32, over: u32, share: u32) -> u32 {
+inline fn blend(under: u32, over: u32, share: u32) -> u32 {
   rest = 256 -% share
   red_blue = (under & 0xff00ff) *% rest +% (over & 0xff00ff) *% share +% 0x800080
   green = (under & 0xff00) *% rest +% (over & 0xff00) *% share +% 0x8000
@@ -99,12 +102,15 @@ simd fn paint_row(edit pixels: [u32], edit coverage: [i32], color: u32, strength
 // Paints the shape that has been gathered, and forgets it.
 fn Canvas.paint(edit self, color: Color, opacity: Percent) {
   strength = u32((opacity * full + 50) / 100)
-  for y, edit span in @touched {
+  for y in @rows.from..@rows.to {
+    edit span = @touched[y]
     if span.from >= span.to { continue }
     (from, to) = (y * @width + span.from, y * @width + span.to)
     paint_row(edit @pixels[from..to], edit @coverage[from..to], u32(color), strength)
     span = Span { from: @width, to: 0 }
   }
+
+  @rows = Span { from: @height, to: 0 }
 }
 
 // Draws lines with round ends and corners. They count as one shape, as in an SVG path.
@@ -124,6 +130,7 @@ fn Canvas.cross_edge(edit self, from: Point, to: Point) {
   (top, bottom) = (min(from.y, to.y) * F64(slices), max(from.y, to.y) * F64(slices))
   crossed = pixels_between(top, bottom, @height * slices)
   (winding, slope) = (if from.y < to.y { 1 } else { -1 }, (to.x - from.x) / (to.y - from.y))
+  @rows.widen(crossed.from / slices, crossed.to.ceil_div(slices))
   for slice in crossed.from..crossed.to {
     x = from.x + ((F64(slice) + 0.5) / F64(slices) - from.y) * slope
     place = (x * F64(slices) + 0.5).to_int_clamped(0, @width * slices)
@@ -140,7 +147,8 @@ fn Canvas.cross_edge(edit self, from: Point, to: Point) {
 // Fills a polygon solidly, wherever it winds round a pixel at all.
 pub fn Canvas.fill(edit self, polygon: [Point], color: Color) {
   for i, from in polygon { @cross_edge(from, polygon[(i + 1) % polygon.size]) }
-  for y, span in @touched {
+  for y in @rows.from..@rows.to {
+    span = @touched[y]
     if span.from >= span.to { continue }
     var sum = i32(0)
     for edit change in @coverage[y * @width + span.from..y * @width + span.to] {
@@ -150,4 +158,33 @@ pub fn Canvas.fill(edit self, polygon: [Point], color: Color) {
   }
 
   @paint(color, 100)
+}
+
+// Lays a color over the whole canvas, by an amount for each pixel that's out of 256.
+pub simd fn Canvas.dust(edit self, color: Color, amounts: [u8]) {
+  require amounts.size == @pixels.size
+
+  for i, edit pixel in @pixels { pixel = blend(pixel, u32(color), u32(amounts[i])) }
+}
+
+// A canvas that's `zoom` times smaller, where each pixel is the average of a square of these.
+pub fn Canvas.shrunk(self, zoom: Int) -> Canvas {
+  var small = Canvas(@width / zoom, @height / zoom, 0)
+  area = u32(zoom * zoom)
+  for y in 0..small.height {
+    for x in 0..small.width {
+      var red = area / 2, green = area / 2, blue = area / 2
+      for row in y * zoom..(y + 1) * zoom {
+        for pixel in @pixels[row * @width + x * zoom..][..zoom] {
+          (red, green, blue) =
+            (red + (pixel >> 16), green + ((pixel >> 8) & 255), blue + (pixel & 255))
+        }
+      }
+
+      small.pixels[y * small.width + x] =
+        ((red / area) << 16) | ((green / area) << 8) | (blue / area)
+    }
+  }
+
+  small
 }

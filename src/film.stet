@@ -1,4 +1,5 @@
 // Puts a seed's whole film together.
+import parallel
 import random
 import ./blanket
 import ./colors
@@ -13,6 +14,7 @@ import ./house { House }
 import ./letters
 import ./obstacles { Obstacle }
 import ./party { Party }
+import ./ppm
 import ./rota { frames }
 import ./route
 import ./scenery
@@ -178,4 +180,24 @@ pub fn Film.animation(self) -> Text uses nothing {
     frames: List.filled_by(frames, number => @frame(number)),
     captions: List.filled_by(flipbook.tracings, tracing => @captions(tracing)),
   })
+}
+
+// This many pictures are painted side by side, and no more are ever held.
+const pictures_at_once = 4
+
+// Passes on the frames `from..to` as PPM pictures, in order, as they're made.
+pub fn Film.pictures<E>(self, width: ppm.Width, from: Int, to: Int, add: fn([u8]) fails E)
+    uses nothing {
+  require 0 <= from <= to <= frames
+
+  printer = ppm.Printer(width)
+  backdrops = @backdrops(@frame(0).scroll, @frame(frames).scroll)
+  for first in from..to by pictures_at_once {
+    batch = parallel.filled_by(min(pictures_at_once, to - first), i => {
+      number = first + i
+      printer.picture(backdrops, @frame(number), @captions(flipbook.tracing_in(number)), number)
+    })
+
+    for picture in batch { add(picture) }
+  }
 }

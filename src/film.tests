@@ -82,6 +82,50 @@ test "the helper's corner and the space under it are drawn over, in every frame"
   }
 }
 
+// A smooth edge lets a little through, and a small picture has large pixels.
+test "somebody standing in the gap would make no difference to a picture, at any width" {
+  set_time_limit(120s)
+  (seed, width) = each((7, 180), (11, 400), (0, 602), (26, 900), (3, 1800))
+  var film = Film(seed)
+  (film.party.blanket.color, film.home.pillar, film.home.curtains) = (0xff00ff, 0x00ffff, 0x00ff00)
+  (printer, backdrops) = (ppm.Printer(width), watching.solid_scenery(film))
+  for number in 41..frames by 120 {
+    couch = film.party.route.sofa(number)
+    corner = couch.corner(film.party.route.rota.resting(number))
+    screens = watching.picture(film, backdrops, number).filter(
+      mark => is_filled_with(mark, 0xff00ff, :hard)
+        or is_filled_with(mark, 0x00ff00, :hard)
+        or (is_filled_with(mark, 0x00ffff, :easy) and corner.y < 0.0)
+    )
+
+    ring = List.filled_by(12, way => corner + tower.around(F64(way) * 30.0, 0.12, 0.12))
+    column = ring + ring.map(at => tower.floor_under(at, couch.bearing))
+    helper = Mark {
+      ink: crayon.Ink { color: 0, width: 0, opacity: 100, fill: 0 },
+      points: geometry.hull(tower.project_all(column)),
+    }
+
+    scroll = film.frame(number).scroll
+    pictures = [screens, [helper] + screens].map(
+      marks => printer.picture([], Frame { scroll, cels: [Cel { layer: 0, marks }] }, [], number)
+    )
+    expect pictures[0] == pictures[1]
+  }
+}
+
+test "a run of pictures has each frame in order, just as it is alone" {
+  set_time_limit(120s)
+  (film, first) = (Film(7), each(0, frames - 5))
+  var together = List<u8>(), apart = List<u8>()
+  film.pictures(602, first, first + 5, picture => together.extend(picture))
+  for number in first..first + 5 {
+    film.pictures(602, number, number + 1, picture => apart.extend(picture))
+  }
+
+  expect together == apart
+  expect Set.of(together.chunks(together.size / 5).map(picture => picture.list())).size == 5
+}
+
 // Whether a tread is between a spot and the viewer, or so nearly that its edge may tremble over it.
 fn is_behind_stairs(at: geometry.Spot) -> Bool {
   for step in -5..250 {

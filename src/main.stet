@@ -1,30 +1,59 @@
-// other-corner [--seed N] [--frame N] [--out FILE]
+// other-corner [--seed N] [--frame N] [--format svg|ppm] [--width N] [--out FILE]
 import cli
 import io
 import ./film { Film }
+import ./flipbook
+import ./ppm
 import ./rota
 
 type FrameNumber = Int where 0 <= it
+type Format = svg | ppm
 
-// Draws four cousins carrying a sofa upstairs forever, as an animated SVG.
+// Draws four cousins carrying a sofa upstairs forever, as an animated SVG or as PPM pictures.
 data Options {
   seed: Int = 1,        // choose the house, the family and the sofa
   frame: FrameNumber?,  // draw just this frame, counting from 0
+  format: Format?,      // what to make, if not by the ending of --out, or else svg
+  width: ppm.Width?,    // make PPM pictures this many pixels wide, instead of 900
   out: cli.File?,       // save to this file instead of printing
 }
 
 Options is cli.Cli {
-  seed as "-s --seed N", frame as "-f --frame N", out as "-o --out FILE"
+  seed as "-s --seed N",
+  frame as "-f --frame N",
+  format as "--format",
+  width as "--width N",
+  out as "-o --out FILE"
+}
+
+fn format_of(name: Str) -> Format {
+  if name.ends_with(".ppm") { :ppm } else { :svg }
+}
+
+// Why these options can't go together, if they can't.
+fn refusal(format: Format, has_width: Bool) -> LogLine? {
+  if has_width and format != :ppm { return "--width is only for the ppm format" }
+  none
+}
+
+fn write(options: Options, format: Format, add: fn([u8]) fails io.Error) {
+  (film, width) = (Film(options.seed), options.width else flipbook.width)
+  match (format, options.frame.map(frame => frame % rota.frames)) {
+    (:svg, some(frame)) => add(film.still(frame))
+    (:svg, none) => add(film.animation())
+    (:ppm, some(frame)) => film.pictures(width, frame, frame + 1, add)
+    (:ppm, none) => film.pictures(width, 0, rota.frames, add)
+  }
 }
 
 fn main() -> u8 {
   options = cli.read<Options>("other-corner") catch e { return cli.report(e) }
-  picture = match options.frame {
-    some(frame) => Film(options.seed).still(frame % rota.frames)
-    none => Film(options.seed).animation()
+  format = options.format else format_of(options.out?.text() else "")
+  if refusal(format, options.width is not none) is some(why) {
+    return cli.report(cli.invalid("other-corner", why))
   }
 
-  io.save_or_print(options.out?.path(), add => add(picture)) catch e {
+  io.save_or_print(options.out?.path(), add => write(options, format, add)) catch e {
     return io.report(1, "other-corner: {e}")
   }
 

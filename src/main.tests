@@ -1,5 +1,5 @@
 // These tests run the real main on a simulated machine.
-import server/scenarios { CommandResult, read_file, run_command }
+import server/scenarios { CommandResult, read_file, read_file_bytes, run_command }
 
 fn with_tool(scene: fn()) { scenarios.run(main, autostart: false, scene) }
 
@@ -36,6 +36,55 @@ test "a bad option exits with 2, and prints no picture" with scenarios {
 
 test "a file that can't be saved exits with 1" with scenarios {
   with_tool(() => {
-    expect run_command("--frame 0 --out attic/sofa.svg").exit_code == 1
+    expect run_command(each("--frame 0 --out attic/sofa.svg", "--out attic/sofa.ppm")).exit_code
+      == 1
+  })
+}
+
+test "a picture has the size that was asked for" with scenarios {
+  set_time_limit(120s)
+  (options, width, height) = each(
+    ("--seed 7 --frame 203 --format ppm", 900, 1160),
+    ("--seed 11 --frame 281 --width 400", 400, 516),
+    ("--seed 0 --frame 1082 --format ppm --width 1800", 1800, 2320),
+  )
+  with_tool(() => {
+    expect run_command("{options} --out still.ppm") == CommandResult {}
+    picture = read_file_bytes("still.ppm") else panic("it wasn't saved")
+    header = "P6\n{width} {height}\n255\n"
+    expect picture.starts_with(header) and picture.size == header.size + width * height * 3
+  })
+}
+
+test format_of {
+  "sofa.ppm"     => :ppm
+  "sofa.svg"     => :svg
+  "sofa.ppm.bak" => :svg
+  "ppm"          => :svg
+  ""             => :svg
+}
+
+test "--format outranks the file's name" with scenarios {
+  with_tool(() => {
+    expect run_command("--frame 0 --format svg --out still.ppm") == CommandResult {}
+    expect read_file("still.ppm") == Film(1).still(0)
+  })
+}
+
+test "a refusal exits with 2, names the option and writes nothing" with scenarios {
+  (options, named) = each(
+    ("--format gif", "format"),
+    ("--frame 0 --format ppm --width 451", "width"),
+    ("--frame 0 --format ppm --width 178", "width"),
+    ("--frame 0 --format ppm --width 1802", "width"),
+    ("--frame 0 --format ppm --width wide", "width"),
+    ("--frame 0 --format svg --width 450", "width"),
+    ("--frame 0 --format svg --width 900", "width"),
+  )
+  out = each("", " --out still.ppm")
+  with_tool(() => {
+    refused = run_command(options + out)
+    expect refused.exit_code == 2 and refused.stdout == "" and refused.stderr.contains("--{named}")
+    expect read_file_bytes("still.ppm") is none
   })
 }

@@ -1,9 +1,9 @@
 // Writes a flipbook as SVG: one frame of it, or all of them as an animation that needs no script.
-import random
 import ./colors { Color }
 import ./crayon { Ink, Mark }
 import ./flipbook { Backdrop, Flipbook, Frame, height, tracings, width }
 import ./geometry { nearest }
+import ./grain { Speck }
 
 // Each ink becomes a class, numbered in the order that they're first used.
 type Writer { body: Text = "", inks: Map<Ink, Int> = Map() }
@@ -49,31 +49,27 @@ fn style(ink: Ink) -> Text {
   "stroke:{css(ink.color)};stroke-width:{ink.width};stroke-opacity:{F64(ink.opacity) / 100.0}"
 }
 
-// The pits in the paper, which the wax skips over. They're laid on top of the whole picture.
 fn paper_grain() -> Text {
-  tile = 190
-  var rng = random.new(0), paths = ""
-  for (count, size, opacity) in [(3400, 1.0, 0.5), (1100, 1.4, 0.7), (130, 2.0, 0.75)] {
+  var paths = ""
+  for sprinkling in grain.sprinklings() {
     var specks = ""
-    for _ in 0..count {
-      (x, y) = (rng.float() * F64(tile), rng.float() * F64(tile))
-      (across, down) = (rng.float() * 1.6, rng.float() * -2.2 + 0.4)
-      specks.add("M{x.to_fixed(1)} {y.to_fixed(1)}l{across.to_fixed(1)} {down.to_fixed(1)}")
+    for Speck { at, way } in sprinkling.specks {
+      specks.add("M{at.x.to_fixed(1)} {at.y.to_fixed(1)}l{way.x.to_fixed(1)} {way.y.to_fixed(1)}")
     }
 
+    (size, opacity) = (sprinkling.width, F64(sprinkling.opacity) / 100.0)
     paths.add("<path stroke-width=\"{size}\" stroke-opacity=\"{opacity}\" d=\"{specks}\"/>")
   }
 
   """
-    <pattern id="grain" width="{tile}" height="{tile}" patternUnits="userSpaceOnUse">
+    <pattern id="grain" width="{grain.tile}" height="{grain.tile}" patternUnits="userSpaceOnUse">
     <g stroke="{css(colors.paper)}">{paths}</g></pattern>
     """
 }
 
-// Each tracing is on a different part of the paper.
 fn Writer.add_captions(edit self, marks: [Mark], tracing: Int) {
   @add_marks(marks)
-  shift = tracing * 53
+  shift = grain.shift(tracing)
   @body.add("<path fill=\"url(#grain)\" transform=\"translate(-{shift} -{shift})\" ")
   @body.add("d=\"M{shift} {shift}h{width}v{height}h-{width}z\"/>")
 }
