@@ -63,7 +63,7 @@ pub fn Evidence.draw_names(self, edit sheet: Sheet, cousins: [Cousin], y: F64) {
   }
 }
 
-const frames_per_print = 5
+pub const frames_per_print = 5
 const prints_kept = 9
 
 // Where the helper has trodden lately, the latest first.

@@ -19,9 +19,11 @@ import ./rota { frames }
 import ./route
 import ./scenery
 import ./sofa
+import ./soundtrack
 import ./svg
 import ./tower
 import ./upholstery
+import ./wav
 import ./words
 
 // Everything that a seed decides.
@@ -201,3 +203,6 @@ pub fn Film.pictures<E>(self, width: ppm.Width, from: Int, to: Int, add: fn([u8]
     for picture in batch { add(picture) }
   }
 }
+
+// The whole film's sound, as a WAV file.
+pub fn Film.sound(self) -> List<u8> uses nothing { wav.encode(soundtrack.samples(@seed, @party)) }

@@ -1,4 +1,4 @@
-// other-corner [--seed N] [--frame N] [--format svg|ppm] [--width N] [--out FILE]
+// other-corner [--seed N] [--frame N] [--format svg|ppm|wav] [--width N] [--out FILE]
 import cli
 import io
 import ./film { Film }
@@ -7,9 +7,10 @@ import ./ppm
 import ./rota
 
 type FrameNumber = Int where 0 <= it
-type Format = svg | ppm
+type Format = svg | ppm | wav
 
-// Draws four cousins carrying a sofa upstairs forever, as an animated SVG or as PPM pictures.
+// Draws four cousins carrying a sofa upstairs forever, as an animated SVG, or as pictures and
+// sound.
 data Options {
   seed: Int = 1,        // choose the house, the family and the sofa
   frame: FrameNumber?,  // draw just this frame, counting from 0
@@ -27,13 +28,15 @@ Options is cli.Cli {
 }
 
 fn format_of(name: Str) -> Format {
-  if name.ends_with(".ppm") { :ppm } else { :svg }
+  if name.ends_with(".ppm") { return :ppm }
+  if name.ends_with(".wav") { :wav } else { :svg }
 }
 
 // Why these options can't go together, if they can't.
-fn refusal(format: Format, has_width: Bool) -> LogLine? {
-  if has_width and format != :ppm { return "--width is only for the ppm format" }
-  none
+table refusal(format: Format, has_width: Bool, has_frame: Bool) -> LogLine? {
+  :svg or :wav | true | _    => "--width is only for the ppm format"
+  :wav         | _    | true => "--frame isn't for the wav format"
+  _            | _    | _    => none
 }
 
 fn write(options: Options, format: Format, add: fn([u8]) fails io.Error) {
@@ -43,13 +46,14 @@ fn write(options: Options, format: Format, add: fn([u8]) fails io.Error) {
     (:svg, none) => add(film.animation())
     (:ppm, some(frame)) => film.pictures(width, frame, frame + 1, add)
     (:ppm, none) => film.pictures(width, 0, rota.frames, add)
+    (:wav, _) => add(film.sound())
   }
 }
 
 fn main() -> u8 {
   options = cli.read<Options>("other-corner") catch e { return cli.report(e) }
   format = options.format else format_of(options.out?.text() else "")
-  if refusal(format, options.width is not none) is some(why) {
+  if refusal(format, options.width is not none, options.frame is not none) is some(why) {
     return cli.report(cli.invalid("other-corner", why))
   }
 

@@ -36,8 +36,9 @@ test "a bad option exits with 2, and prints no picture" with scenarios {
 
 test "a file that can't be saved exits with 1" with scenarios {
   with_tool(() => {
-    expect run_command(each("--frame 0 --out attic/sofa.svg", "--out attic/sofa.ppm")).exit_code
-      == 1
+    expect run_command(
+      each("--frame 0 --out attic/sofa.svg", "--out attic/sofa.ppm", "--out attic/sofa.wav")
+    ).exit_code == 1
   })
 }
 
@@ -58,6 +59,7 @@ test "a picture has the size that was asked for" with scenarios {
 
 test format_of {
   "sofa.ppm"     => :ppm
+  "sofa.wav"     => :wav
   "sofa.svg"     => :svg
   "sofa.ppm.bak" => :svg
   "ppm"          => :svg
@@ -80,11 +82,36 @@ test "a refusal exits with 2, names the option and writes nothing" with scenario
     ("--frame 0 --format ppm --width wide", "width"),
     ("--frame 0 --format svg --width 450", "width"),
     ("--frame 0 --format svg --width 900", "width"),
+    ("--format wav --width 450", "width"),
+    ("--format wav --frame 0", "frame"),
   )
   out = each("", " --out still.ppm")
   with_tool(() => {
     refused = run_command(options + out)
     expect refused.exit_code == 2 and refused.stdout == "" and refused.stderr.contains("--{named}")
     expect read_file_bytes("still.ppm") is none
+  })
+}
+
+test "a name that chooses a format is refused what that format is" with scenarios {
+  (options, name, named) = each(
+    ("--frame 3", "step.wav", "frame"),
+    ("--width 450", "sofa.wav", "width"),
+    ("--width 450", "sofa.svg", "width"),
+  )
+  with_tool(() => {
+    refused = run_command("{options} --out {name}")
+    expect refused.exit_code == 2 and refused.stderr.contains("--{named}")
+    expect read_file_bytes(name) is none
+  })
+}
+
+test "the sound is 96 seconds long, and is the seed's own" with scenarios {
+  set_time_limit(120s)
+  with_tool(() => {
+    expect run_command("--seed 7 --out sofa.wav") == CommandResult {}
+    sound = read_file_bytes("sofa.wav") else panic("it wasn't saved")
+    expect sound.size == 44 + 2 * 4_233_600
+    expect sound == Film(7).sound() and sound != Film(8).sound()
   })
 }

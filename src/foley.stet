@@ -1,0 +1,70 @@
+// Sound effects, as they might be made on a kitchen table.
+import math { tau }
+import random
+import ./gait { Gait }
+import ./geometry { ease, whole }
+import ./wav { samples_per_second, time_of, tone }
+
+// Something that's tapped or brushed once, and has died away after `seconds`. It rings at `pitch`,
+// in hertz, and at the `overtones` times that. The pitch starts out `bend` times as high. `rustle`
+// is the share of it that's noise.
+data Tap {
+  seconds: F64,
+  pitch: F64,
+  overtones: List<F64> = [],
+  bend: F64 = 1.0,
+  rustle: F64 = 0.0,
+  attack: F64 = 0.002,
+}
+
+// Noise that's mostly within `breadth` of a pitch, and on average about as loud as a tone.
+type Hiss { last: F64 = 0.0, before: F64 = 0.0 }
+
+fn Hiss.next(edit self, edit rng: random.Rng, pitch: F64, breadth: F64) -> F64 {
+  (turn, keep) = (time_of(1) * pitch * tau, 1.0 - time_of(1) * breadth * tau / 2.0)
+  push = (rng.float() * 2.0 - 1.0) * turn.sin() * (1.0 - keep).sqrt() * 2.4
+  (@last, @before) = (push + 2.0 * keep * turn.cos() * @last - keep * keep * @before, @last)
+  @last
+}
+
+// It starts and ends on silence, so it doesn't click. `tuning` multiplies the pitch.
+fn Tap.play(self, edit rng: random.Rng, tuning: F64, loudness: F64) -> List<F64> {
+  var samples = List<F64>(), cycles = 0.0, hiss = Hiss {}
+  for i in 0..whole(@seconds * F64(samples_per_second)) {
+    (time, share) = (time_of(i), time_of(i) / @seconds)
+    cycles += time_of(1) * @pitch * tuning * (1.0 + (@bend - 1.0) * (1.0 - share).powi(6))
+    ring = tone(cycles) + @overtones.sum(ratio => tone(cycles * ratio)) * 0.5 * (1.0 - share)
+    mixed = ring * (1.0 - @rustle) + hiss.next(edit rng, 1900.0 * tuning, 1300.0) * @rustle
+    samples.push(mixed * ease(0.0, @attack, time) * (1.0 - share).powi(3) * loudness)
+  }
+
+  samples
+}
+
+table tread_of(walk: Gait) -> Tap {
+  :march   => Tap { seconds: 0.15, pitch: 165.0, overtones: [1.6], bend: 1.3, rustle: 0.25 }  // A toy drum.
+  :scurry  => Tap { seconds: 0.05, pitch: 440.0, bend: 1.2, rustle: 0.15 }  // Fingertips on a box.
+  :shuffle => Tap { seconds: 0.22, pitch: 130.0, rustle: 0.6, attack: 0.02 }  // Sandpaper.
+  :tiptoe  => Tap { seconds: 0.16, pitch: 1050.0, overtones: [2.0] }  // A plucked string.
+  :waddle  => Tap { seconds: 0.19, pitch: 310.0, overtones: [2.0], bend: 0.55, attack: 0.008 }  // A rubber boot.
+  :gallop  => Tap { seconds: 0.08, pitch: 680.0, overtones: [1.45, 2.3], rustle: 0.1 }  // Coconut shells.
+}
+
+// No two steps are quite alike, and the right foot is a little lower than the left.
+fn tuning_of(edit rng: random.Rng, foot: Int) -> F64 {
+  1.02 - 0.07 * F64(foot) + 0.03 * rng.float()
+}
+
+// A foot that has hardly been lifted comes down softly. `fall` is in metres.
+pub fn step(edit rng: random.Rng, walk: Gait, foot: Int, fall: F64) -> List<F64> {
+  tuning = tuning_of(edit rng, foot)
+  tread_of(walk).play(edit rng, tuning, 0.04 + 0.06 * ease(0.0, 0.1, fall))
+}
+
+// A felt mallet on a washtub, which is deeper and slower than any cousin. The overtones let it be
+// heard on small speakers.
+pub fn helper_step(edit rng: random.Rng, foot: Int) -> List<F64> {
+  tuning = tuning_of(edit rng, foot)
+  tub = Tap { seconds: 0.3, pitch: 74.0, overtones: [1.5, 2.9], bend: 1.15, attack: 0.014 }
+  tub.play(edit rng, tuning, 0.12)
+}

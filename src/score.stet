@@ -1,0 +1,34 @@
+// What's heard in each frame. It's all read off what the pictures are drawn from, so that the two
+// can't drift apart.
+import ./evidence
+import ./gait { Gait }
+import ./party { Party }
+import ./route { Route }
+
+// `foot` is 0 for the left and 1 for the right, and `fall` is how far it came in its last frame, in
+// metres.
+pub type Sound = step(gait: Gait, foot: Int, fall: F64) | helper_step(foot: Int)
+
+// Whether the sofa is on its way, up or down, both into a frame and out of it.
+fn is_traveling(route: Route, frame: Int) -> Bool {
+  [frame - 1, frame + 1].all(other => (route.bearing(other) - route.bearing(frame)).abs() > 1e-6)
+}
+
+// The sounds that start in a frame.
+pub fn sounds_in(party: Party, frame: Int) -> List<Sound> {
+  var sounds = List<Sound>()
+  for cousin in party.cousins {
+    before = party.pose(cousin, frame - 1).feet
+    for i, foot in party.pose(cousin, frame).feet {
+      if foot.is_planted and not before[i].is_planted {
+        sounds.push(:step(cousin.gait, i, (foot.at - before[i].at).length()))
+      }
+    }
+  }
+
+  if frame % evidence.frames_per_print == 0 and is_traveling(party.route, frame) {
+    sounds.push(:helper_step(frame / evidence.frames_per_print % 2))
+  }
+
+  sounds
+}

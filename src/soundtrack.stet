@@ -1,0 +1,49 @@
+// Plays the score, and mixes it into one loop.
+import random
+import ./flipbook
+import ./foley
+import ./geometry { nearest }
+import ./party { Party }
+import ./rota { frames }
+import ./score { Sound }
+import ./wav
+
+pub const samples_per_frame = wav.samples_per_second / flipbook.frames_per_second
+
+fn play(edit rng: random.Rng, sound: Sound) -> List<F64> {
+  match sound {
+    :step(walk, foot, fall) => foley.step(edit rng, walk, foot, fall)
+    :helper_step(foot) => foley.helper_step(edit rng, foot)
+  }
+}
+
+// Whatever runs past the end of the track carries on at its start.
+fn mix_in(edit track: [F64], frame: Int, clip: [F64]) {
+  for i, sample in clip {
+    track[(frame * samples_per_frame + i) % track.size] += sample
+  }
+}
+
+// `sounds_in` gives the sounds that start in each frame.
+fn mix(seed: Int, sounds_in: fn(Int) -> List<Sound>) -> List<F64> {
+  var track = List.filled(frames * samples_per_frame, 0.0), rng = random.new(seed)
+  for frame in 0..frames {
+    for sound in sounds_in(frame) { mix_in(edit track, frame, play(edit rng, sound)) }
+  }
+
+  track
+}
+
+// The loudest sample, which is 3 dB short of clipping.
+const peak = 23_000.0
+
+// The whole track is turned up or down together, so nothing is ever flattened.
+fn master(track: [F64]) -> List<i16> {
+  var loudest = 0.0
+  for sample in track { loudest = max(loudest, sample.abs()) }
+  track.map(sample => i16(nearest(sample / loudest * peak)))
+}
+
+pub fn samples(seed: Int, party: Party) -> List<i16> {
+  master(mix(seed, frame => score.sounds_in(party, frame)))
+}
