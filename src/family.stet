@@ -75,10 +75,11 @@ pub fn choose(edit rng: random.Rng, sofa_color: Color) -> List<Cousin> {
   })
 }
 
-test "the cousins can be told apart by name, color and gait" (seed: Int) {
+test "the cousins can be told apart by name, color, gait and build" (seed: Int) {
   var rng = random.new(seed)
   cousins = choose(edit rng, colors.red)
   expect Set.of(cousins.map(cousin => cousin.name)).size == 4
   expect Set.of(cousins.map(cousin => cousin.color)).size == 4
   expect Set.of(cousins.map(cousin => cousin.gait)).size == 4
+  expect Set.of(cousins.map(cousin => cousin.build)).size == 4
 }

@@ -39,3 +39,28 @@ pub fn sharpest_step(samples: [F64]) -> F64 {
   for i in 1..samples.size { most = max(most, (samples[i] - samples[i - 1]).abs()) }
   most
 }
+
+// The pitch of a moment of a voice, from the shortest delay after which it nearly repeats.
+fn pitch_at(samples: [F64]) -> F64? {
+  energy = samples[..300].sum(sample => sample * sample)
+  misfits = List.filled_by(300, delay => {
+    var misfit = 0.0
+    for i in 0..300 { misfit += (samples[i] - samples[i + delay]).powi(2) }
+    misfit / energy
+  })
+
+  for delay in 50..299 {
+    if misfits[delay] < 0.1 and misfits[delay] <= misfits[delay + 1] { return 1.0 / time_of(delay) }
+  }
+
+  none
+}
+
+// The middle one of a voice's pitches, in hertz.
+pub fn pitch_of(samples: [F64]) -> F64 {
+  pitches = List
+    .filled_by(15, i => samples[(samples.size - 600) * i / 14..])
+    .filter_map(rest => pitch_at(rest))
+    .sorted()
+  pitches[pitches.size / 2]
+}

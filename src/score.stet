@@ -1,17 +1,32 @@
 // What's heard in each frame. It's all read off what the pictures are drawn from, so that the two
 // can't drift apart.
 import ./evidence
+import ./family { Cousin }
 import ./gait { Gait }
 import ./party { Party }
 import ./route { Route }
+import ./words
 
 // `foot` is 0 for the left and 1 for the right, and `fall` is how far it came in its last frame, in
-// metres.
-pub type Sound = step(gait: Gait, foot: Int, fall: F64) | helper_step(foot: Int)
+// metres. Only a cousin can speak.
+pub type Sound =
+  | step(gait: Gait, foot: Int, fall: F64)
+  | helper_step(foot: Int)
+  | speech(speaker: Cousin, text: Text, frames: Int)
 
 // Whether the sofa is on its way, up or down, both into a frame and out of it.
 fn is_traveling(route: Route, frame: Int) -> Bool {
   [frame - 1, frame + 1].all(other => (route.bearing(other) - route.bearing(frame)).abs() > 1e-6)
+}
+
+// What a cousin starts to say in a frame, which lasts for as long as their bubble does.
+fn new_speech(route: Route, cousin: Cousin, frame: Int) -> Sound? {
+  text = try words.speech(route, cousin, frame)
+  if words.speech(route, cousin, frame - 1) == text { return none }
+
+  var frames = 1
+  while words.speech(route, cousin, frame + frames) == text { frames += 1 }
+  :speech(cousin, text, frames)
 }
 
 // The sounds that start in a frame.
@@ -24,6 +39,8 @@ pub fn sounds_in(party: Party, frame: Int) -> List<Sound> {
         sounds.push(:step(cousin.gait, i, (foot.at - before[i].at).length()))
       }
     }
+
+    if new_speech(party.route, cousin, frame) is some(speech) { sounds.push(speech) }
   }
 
   if frame % evidence.frames_per_print == 0 and is_traveling(party.route, frame) {

@@ -85,3 +85,17 @@ test "the helper is heard with each new dent while the tower slides by, and neve
 
   expect total > 100
 }
+
+test "a voice is heard in just the frames that have a bubble, and is its speaker's" {
+  set_time_limit(120s)
+  film = each(every_film())
+  var speakers = List.filled(rota.frames, List<Cousin>())
+  for frame in 0..rota.frames {
+    for sound in sounds_in(film.party, frame) {
+      :speech(speaker, _, frames) = sound else continue
+      for edit heard in speakers[frame..frame + frames] { heard.push(speaker) }
+    }
+
+    expect speakers[frame] == watching.find_bubbles(film, frame).map(bubble => bubble.speaker)
+  }
+}

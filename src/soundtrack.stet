@@ -6,6 +6,7 @@ import ./geometry { nearest }
 import ./party { Party }
 import ./rota { frames }
 import ./score { Sound }
+import ./voice
 import ./wav
 
 pub const samples_per_frame = wav.samples_per_second / flipbook.frames_per_second
@@ -14,6 +15,8 @@ fn play(edit rng: random.Rng, sound: Sound) -> List<F64> {
   match sound {
     :step(walk, foot, fall) => foley.step(edit rng, walk, foot, fall)
     :helper_step(foot) => foley.helper_step(edit rng, foot)
+    :speech(speaker, text, length) =>
+      voice.babble(edit rng, speaker.build, text, length * samples_per_frame)
   }
 }
 

@@ -1,5 +1,7 @@
 import ./film { Film }
 import ./listening { loudness }
+import ./watching
+import ./words
 
 // The track with just one sound in it.
 fn alone(sound: Sound, start: Int) -> List<F64> {
@@ -22,6 +24,10 @@ test "what's ringing at the end carries on at the start, just as it would have" 
   expect late[4410 * 959..] + late[..4410 * 959] == early
 }
 
+fn is_spoken_in(party: Party, frame: Int) -> Bool {
+  party.cousins.any(cousin => words.speech(party.route, cousin, frame) is not none)
+}
+
 test "a film's sound is the same each time, never clips, and is silent when nothing is going on" {
   set_time_limit(120s)
   seed = each(7, -3)
@@ -34,6 +40,7 @@ test "a film's sound is the same each time, never clips, and is silent when noth
   for frame in 0..frames {
     heard = track[frame * 4410..][..4410]
     if not score.sounds_in(party, frame).is_empty() { expect heard.any(sample => sample > 100) }
+    if is_spoken_in(party, frame) { continue }
     if [0, 1, 2].all(ago => score.sounds_in(party, (frame - ago).floor_mod(frames)).is_empty()) {
       expect heard.all(sample => sample == 0)
       silent_frames += 1
@@ -41,4 +48,35 @@ test "a film's sound is the same each time, never clips, and is silent when noth
   }
 
   expect silent_frames > 20
+}
+
+// The track with just the voices in it, or just the rest.
+fn part_of(film: Film, is_voices: Bool) -> List<F64> {
+  mix(
+    film.seed,
+    frame => score.sounds_in(film.party, frame)
+      .filter(sound => (sound is :speech(..)) == is_voices),
+  )
+}
+
+test "voices are above everything else in each frame with a bubble, and silent in the others" {
+  set_time_limit(120s)
+  film = each(watching.every_film())
+  (voices, rest) = (part_of(film, true), part_of(film, false))
+  for frame in 0..frames {
+    level = loudness(voices[frame * 4410..][..4410])
+    if is_spoken_in(film.party, frame) {
+      expect level > 1.2 * loudness(rest[frame * 4410..][..4410])
+    } else {
+      expect level == 0.0
+    }
+  }
+}
+
+test "in seed 7 the first thanks is heard from 19.2 to 21.6 seconds, and then another voice" {
+  voices = part_of(Film(7), true)
+  (thanks, reply) = (voices[192 * 4410..216 * 4410], voices[216 * 4410..226 * 4410])
+  expect loudness(voices[180 * 4410..192 * 4410]) == 0.0
+  expect loudness(thanks.first_items(441)) > 0.01 and loudness(thanks.last_items(441)) > 0.01
+  expect (listening.pitch_of(thanks) / listening.pitch_of(reply)).ln().abs() > 0.15
 }

@@ -38,7 +38,7 @@ table asker(helper: Corner) -> Corner {
 }
 
 // What a cousin is saying, with a line break where the bubble needs one.
-fn speech(route: Route, cousin: Cousin, frame: Int) -> Text? {
+pub fn speech(route: Route, cousin: Cousin, frame: Int) -> Text? {
   claim if route.rota.duty(cousin.corner, frame) == :thanking { result == cousin.thanks }
 
   shift = rota.shift_of(frame)
