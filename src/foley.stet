@@ -3,6 +3,7 @@ import math { tau }
 import random
 import ./gait { Gait }
 import ./geometry { ease, whole }
+import ./route { Mishap }
 import ./wav { samples_per_second, time_of, tone }
 
 // Something that's tapped or brushed once, and has died away after `seconds`. It rings at `pitch`,
@@ -67,4 +68,78 @@ pub fn helper_step(edit rng: random.Rng, foot: Int) -> List<F64> {
   tuning = tuning_of(edit rng, foot)
   tub = Tap { seconds: 0.3, pitch: 74.0, overtones: [1.5, 2.9], bend: 1.15, attack: 0.014 }
   tub.play(edit rng, tuning, 0.12)
+}
+
+// A draught under the beam, like breath over a bottle.
+fn draught(edit rng: random.Rng, length: Int) -> List<F64> {
+  var samples = List<F64>(), hiss = Hiss {}
+  for i in 0..length {
+    pitch = 520.0 + 70.0 * tone(time_of(i) * 0.45) + 25.0 * tone(time_of(i) * 1.3)
+    samples.push(0.035 * hiss.next(edit rng, pitch, 14.0))
+  }
+
+  samples
+}
+
+fn fraction(x: F64) -> F64 { x - x.floor() }
+
+// The sofa's springs, which creak faster and higher each time that it's hoisted.
+fn creaking(length: Int) -> List<F64> {
+  var samples = List<F64>(), catches = 0.0
+  for i in 0..length {
+    strain = fraction(time_of(i) / 0.8)
+    rate = 28.0 + 45.0 * strain
+    catches += time_of(1) * rate
+    ring =
+      tone(fraction(catches) / rate * (1150.0 + 400.0 * strain)) * (1.0 - fraction(catches)).powi(4)
+    samples.push(0.11 * ring * tone(strain / 2.0))
+  }
+
+  samples
+}
+
+// One tap after another. `next` gives the tuning of each, and the seconds until the one after it.
+fn Tap.repeat(
+  self,
+  edit rng: random.Rng,
+  length: Int,
+  loudness: F64,
+  next: fn(edit random.Rng, Int) -> (F64, F64),
+) -> List<F64> {
+  var samples = List<F64>(), count = 0
+  while samples.size < length {
+    (tuning, seconds) = next(edit rng, count)
+    samples.append(@play(edit rng, tuning, loudness))
+    samples.grow_by(whole((seconds - @seconds) * F64(samples_per_second)), 0.0)
+    count += 1
+  }
+
+  samples.truncate(length)
+  samples
+}
+
+// The sofa touches nothing, so none of these is a bump.
+pub fn mishap_noise(edit rng: random.Rng, mishap: Mishap, length: Int) -> List<F64> {
+  match mishap {
+    :duck => draught(edit rng, length)
+    :heave => creaking(length)
+    :squeeze => {
+      tick = Tap { seconds: 0.05, pitch: 2200.0, overtones: [0.7], rustle: 0.2, attack: 0.0005 }
+      tick.repeat(
+        edit rng,
+        length,
+        0.16,
+        (edit _, count) => (if count % 2 == 0 { 1.0 } else { 0.8 }, 0.35),
+      )
+    }
+    :slip => {
+      marble = Tap { seconds: 0.025, pitch: 2900.0, overtones: [1.4], attack: 0.0005 }
+      marble.repeat(
+        edit rng,
+        length,
+        0.07,
+        (edit chance, _) => (1.0 + 0.35 * chance.float(), 0.03 + 0.07 * chance.float().powi(2)),
+      )
+    }
+  }
 }

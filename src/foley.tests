@@ -23,3 +23,15 @@ test "a step is loudest in its own frame, and starts and ends without a click" (
     expect clip[0] == 0.0 and clip[clip.size - 1].abs() < 1e-6
   }
 }
+
+test "each mishap sounds different, and none has the low thud of a bump" {
+  var rng = random.new(each(0, 7)), timbres = List<List<F64>>()
+  for mishap in Mishap.all {
+    one = timbre(mishap_noise(edit rng, mishap, 35_280))
+    for other in timbres { expect likeness(one, other) < 0.5 }
+
+    // These bands are below 280 Hz.
+    expect one[..5].sum() < 0.02
+    timbres.push(one)
+  }
+}

@@ -4,15 +4,18 @@ import ./evidence
 import ./family { Cousin }
 import ./gait { Gait }
 import ./party { Party }
-import ./route { Route }
+import ./rota
+import ./route { Mishap, Route }
 import ./words
 
 // `foot` is 0 for the left and 1 for the right, and `fall` is how far it came in its last frame, in
-// metres. Only a cousin can speak.
+// metres. Only a cousin can speak. `depths` has how deep they are in a mishap, from 0 to 1, for
+// each of its frames.
 pub type Sound =
   | step(gait: Gait, foot: Int, fall: F64)
   | helper_step(foot: Int)
   | speech(speaker: Cousin, text: Text, frames: Int)
+  | mishap(mishap: Mishap, depths: List<F64>)
 
 // Whether the sofa is on its way, up or down, both into a frame and out of it.
 fn is_traveling(route: Route, frame: Int) -> Bool {
@@ -27,6 +30,15 @@ fn new_speech(route: Route, cousin: Cousin, frame: Int) -> Sound? {
   var frames = 1
   while words.speech(route, cousin, frame + frames) == text { frames += 1 }
   :speech(cousin, text, frames)
+}
+
+// The mishap that they start to be in, in a frame.
+fn new_mishap(route: Route, frame: Int) -> Sound? {
+  if route.trouble(frame - 1) > 0.0 { return none }
+
+  var depths = List<F64>()
+  while route.trouble(frame + depths.size) > 0.0 { depths.push(route.trouble(frame + depths.size)) }
+  if depths.is_empty() { none } else { :mishap(route.mishap(rota.shift_of(frame)), depths) }
 }
 
 // The sounds that start in a frame.
@@ -47,5 +59,6 @@ pub fn sounds_in(party: Party, frame: Int) -> List<Sound> {
     sounds.push(:helper_step(frame / evidence.frames_per_print % 2))
   }
 
+  if new_mishap(party.route, frame) is some(mishap) { sounds.push(mishap) }
   sounds
 }

@@ -11,12 +11,31 @@ import ./wav
 
 pub const samples_per_frame = wav.samples_per_second / flipbook.frames_per_second
 
+// Makes a noise as loud as `depths` says for each frame, gliding from one to the next, and from
+// and to silence.
+fn swell(take noise: List<F64>, depths: [F64]) -> List<F64> {
+  levels = List.filled_by(depths.size + 1, i => if 0 < i < depths.size {
+    (depths[i - 1] + depths[i]) / 2.0
+  } else {
+    0.0
+  })
+
+  for i, edit sample in noise {
+    (frame, share) = (i / samples_per_frame, F64(i % samples_per_frame) / F64(samples_per_frame))
+    sample *= levels[frame] + (levels[frame + 1] - levels[frame]) * share
+  }
+
+  noise
+}
+
 fn play(edit rng: random.Rng, sound: Sound) -> List<F64> {
   match sound {
     :step(walk, foot, fall) => foley.step(edit rng, walk, foot, fall)
     :helper_step(foot) => foley.helper_step(edit rng, foot)
     :speech(speaker, text, length) =>
       voice.babble(edit rng, speaker.build, text, length * samples_per_frame)
+    :mishap(mishap, depths) =>
+      swell(foley.mishap_noise(edit rng, mishap, depths.size * samples_per_frame), depths)
   }
 }
 

@@ -1,5 +1,7 @@
 import ./film { Film }
-import ./listening { loudness }
+import ./listening { loudness, sharpest_step }
+import ./rota
+import ./route { Mishap }
 import ./watching
 import ./words
 
@@ -39,8 +41,11 @@ test "a film's sound is the same each time, never clips, and is silent when noth
   var silent_frames = 0
   for frame in 0..frames {
     heard = track[frame * 4410..][..4410]
-    if not score.sounds_in(party, frame).is_empty() { expect heard.any(sample => sample > 100) }
-    if is_spoken_in(party, frame) { continue }
+    if score.sounds_in(party, frame).any(sound => sound is not :mishap(..)) {
+      expect heard.any(sample => sample > 100)
+    }
+
+    if is_spoken_in(party, frame) or party.route.trouble(frame) > 0.0 { continue }
     if [0, 1, 2].all(ago => score.sounds_in(party, (frame - ago).floor_mod(frames)).is_empty()) {
       expect heard.all(sample => sample == 0)
       silent_frames += 1
@@ -79,4 +84,39 @@ test "in seed 7 the first thanks is heard from 19.2 to 21.6 seconds, and then an
   expect loudness(voices[180 * 4410..192 * 4410]) == 0.0
   expect loudness(thanks.first_items(441)) > 0.01 and loudness(thanks.last_items(441)) > 0.01
   expect (listening.pitch_of(thanks) / listening.pitch_of(reply)).ln().abs() > 0.15
+}
+
+test "each mishap's own noise is heard while they're in it, and at no other time" {
+  set_time_limit(120s)
+  (party, mishap) = (each(watching.every_film()[..6]).party, each(Mishap.all))
+  track = mix(
+    0,
+    frame => score.sounds_in(party, frame)
+      .filter(sound => sound is :mishap(which, _) and which == mishap),
+  )
+  var deep_frames = 0
+  for frame in 0..frames {
+    depth = if party.route.mishap(rota.shift_of(frame)) == mishap {
+      party.route.trouble(frame)
+    } else {
+      0.0
+    }
+
+    if depth == 0.0 { expect loudness(track[frame * 4410..][..4410]) == 0.0 }
+    if depth < 0.4 { continue }
+
+    // A clock is silent between its ticks.
+    expect loudness(track[(frame - 2) * 4410..][..5 * 4410]) > 0.002
+    deep_frames += 1
+  }
+
+  expect deep_frames >= 10
+}
+
+test "the join is no more of a jolt than the moments round it" {
+  set_time_limit(120s)
+  seed = each(0..8)
+  track = samples(seed, Film(seed).party).map(sample => F64(sample))
+  (ending, opening) = (track.last_items(441), track.first_items(441))
+  expect (opening[0] - ending[440]).abs() <= max(sharpest_step(ending), sharpest_step(opening))
 }
