@@ -1,4 +1,5 @@
-// Draws the blanket, which lies on the rider's lap and trails over the helper's corner.
+// Draws the blanket, which lies on the rider's lap and trails over the helper's corner. The tail
+// that hangs down there is drape's job.
 import random
 import ./colors { Color }
 import ./crayon { Sheet }
@@ -42,7 +43,7 @@ fn Blanket.draw_cloth(self, edit sheet: Sheet, points: [Point], frame: Int) {
 }
 
 // The edge along which the blanket goes over the top of the sofa, at a corner.
-fn crest(couch: Sofa, corner: Corner) -> [Spot; 2] {
+pub fn crest(couch: Sofa, corner: Corner) -> [Spot; 2] {
   end = corner.along * couch.length.half
   if corner.out > 0.0 {
     [
@@ -57,12 +58,8 @@ fn crest(couch: Sofa, corner: Corner) -> [Spot; 2] {
   }
 }
 
-fn ring(center: Spot, radius: F64) -> List<Spot> {
-  List.filled_by(8, i => center + around(F64(i) * 45.0, radius, 0.0))
-}
-
-// Where the blanket meets the stairs. It ripples, and one end drags behind, round the curve of the
-// stairs.
+// The edge of the patch of stairs that a tail sweeps over, which decides the layer that it's in.
+// One end drags behind, round the curve of the stairs.
 pub fn hem(couch: Sofa, corner: Corner, frame: Int) -> List<Spot> {
   center = couch.corner(corner)
   behind = around(tower.bearing_of(center, couch.bearing) - 90.0, 1.0, 0.0)
@@ -71,53 +68,6 @@ pub fn hem(couch: Sofa, corner: Corner, frame: Int) -> List<Spot> {
     reach = 0.22 + 0.025 * sin(F64(frame * 45 + i * 140)) + 0.26 * max(way.dot(behind), 0.0).powi(4)
     tower.floor_under(center + way * reach, couch.bearing)
   })
-}
-
-// The spots that a tail is stretched round when it hangs all the way down.
-pub fn skirt(couch: Sofa, corner: Corner, frame: Int) -> List<Spot> {
-  gap = Gap(couch, corner)
-  ring(gap.top, gap_radius + 0.03)
-    + ring(gap.floor - up(0.03), gap_radius + 0.05)
-    + hem(couch, corner, frame)
-}
-
-// The part that hangs down. When `spread` is 1 it's drawn round the whole of the gap.
-pub fn Blanket.draw_tail(
-  self,
-  edit sheet: Sheet,
-  couch: Sofa,
-  corner: Corner,
-  spread: F64,
-  frame: Int,
-) {
-  drop = ease(0.3, 1.0, spread)
-  if drop == 0.0 { return }
-
-  gap = Gap(couch, corner)
-  [left, right] = crest(couch, corner)
-  top = project(left.mix(right, 0.5))
-  edge = hem(couch, corner, frame)
-  body = skirt(couch, corner, frame)
-  @draw_cloth(
-    edit sheet,
-    project_all([left, right]) + body.map(at => top.mix(project(at), drop)),
-    frame,
-  )
-
-  for i, at in edge {
-    if at.y < gap.floor.y { continue }
-    end = top.mix(project(at), drop)
-    fold = [
-      top.mix(end, 0.08),
-      top.mix(end, 0.55) + point(4.0 * sin(F64(frame * 45 + i * 140)), 0.0),
-      end,
-    ]
-    if i % 2 == 0 { sheet.line(fold, @check, 3, 60) }
-
-    for x in [-6.0, 6.0] {
-      sheet.line([end + point(x, 4.0), end + point(x * 1.3, 17.0)], @check, 3)
-    }
-  }
 }
 
 // A fold that's caught under the corner, for when the rest of the tail hangs behind the sofa.

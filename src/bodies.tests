@@ -1,5 +1,7 @@
 // Checks that the cousins' whole bodies, and the blanket, keep out of things.
 import ./blanket
+import ./crayon { Sheet }
+import ./drape
 import ./family { Cousin }
 import ./film { Film }
 import ./geometry { Spot, spot }
@@ -128,6 +130,36 @@ fn threads(spots: [Spot]) -> List<Part> {
   parts
 }
 
+// A tail that's all the way down: the column that it's wrapped round, the patch that it sweeps, its
+// crumples, and the edges that are drawn, which are taken to be as far away as the corner.
+fn tail_parts(couch: Sofa, corner: Corner, frame: Int) -> List<Part> {
+  gap = hiding.Gap(couch, corner)
+  rings = List.filled_by(8, i => gap.top + tower.around(F64(i) * 45.0, 0.16, 0.0))
+    + List.filled_by(8, i => gap.floor + tower.around(F64(i) * 45.0, 0.18, -0.03))
+  var parts = threads(rings + blanket.hem(couch, corner, frame))
+  for at in drape.crumples(couch, corner) { parts.push(Part { from: at, to: at, radius: 0.12 }) }
+
+  var sheet = Sheet(0, frame), spill = Sheet(0, frame)
+  drape.draw(
+    edit sheet,
+    edit spill,
+    blanket.Blanket { color: 0, check: 0 },
+    couch,
+    corner,
+    1.0,
+    frame,
+  )
+  for mark in sheet.marks.filter(mark => mark.ink.fill is not none)[..2] {
+    for at in mark.points {
+      offset = (at - tower.project(gap.top)) / tower.pixels_per_metre
+      place = gap.top + spot(offset.x, 0.0, -offset.y)
+      parts.push(Part { from: place, to: place, radius: 0.0 })
+    }
+  }
+
+  parts
+}
+
 test "the blanket isn't in the wall, the pillar or an obstacle" {
   set_time_limit(120s)
   (route, cousins) = (each(every_route()), every_cousin())
@@ -135,7 +167,7 @@ test "the blanket isn't in the wall, the pillar or an obstacle" {
     couch = route.sofa(frame)
     for corner in Corner.all {
       if hiding.blanket_spread(route, corner, frame) == 0 { continue }
-      check_in_the_open(route, frame, threads(blanket.skirt(couch, corner, frame)))
+      check_in_the_open(route, frame, tail_parts(couch, corner, frame))
     }
 
     airing = hiding.airing(route, frame)

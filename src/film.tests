@@ -98,15 +98,17 @@ test "somebody standing in the gap would make no difference to a picture, at any
         or (is_filled_with(mark, 0x00ffff, :easy) and corner.y < 0.0)
     )
 
-    ring = List.filled_by(12, way => corner + tower.around(F64(way) * 30.0, 0.12, 0.12))
-    column = ring + ring.map(at => tower.floor_under(at, couch.bearing))
-    helper = Mark {
-      ink: crayon.Ink { color: 0, width: 0, opacity: 100, fill: 0 },
-      points: geometry.hull(tower.project_all(column)),
-    }
+    // Each side of the column goes down to its own tread.
+    helper = List.filled_by(72, way => {
+      top = corner + tower.around(F64(way) * 5.0, 0.12, 0.12)
+      Mark {
+        ink: crayon.Ink { color: 0, width: 2, opacity: 100 },
+        points: tower.project_all([top, tower.floor_under(top, couch.bearing)]),
+      }
+    })
 
     scroll = film.frame(number).scroll
-    pictures = [screens, [helper] + screens].map(
+    pictures = [screens, helper + screens].map(
       marks => printer.picture([], Frame { scroll, cels: [Cel { layer: 0, marks }] }, [], number)
     )
     expect pictures[0] == pictures[1]

@@ -1,6 +1,7 @@
 // Draws the sofa and everyone with it, in an order that puts nearer things in front.
 import ./blanket { Blanket }
 import ./crayon { Sheet }
+import ./drape
 import ./family { Cousin }
 import ./figure
 import ./flipbook { Cel }
@@ -55,16 +56,17 @@ fn in_order(take couch: Cel, take neighbors: List<Neighbor>) -> List<Cel> {
   behind + [couch] + in_front
 }
 
-// The tail of the blanket at a corner.
+// The tail of the blanket at a corner, and what has spilled from it behind the corner's tread.
 fn Party.tail(
   self,
   take sheet: Sheet,
+  take spill: Sheet,
   couch: Sofa,
   corner: Corner,
   spread: F64,
   frame: Int,
-) -> Neighbor {
-  @blanket.draw_tail(edit sheet, couch, corner, spread, frame)
+) -> (Neighbor, Cel) {
+  drape.draw(edit sheet, edit spill, @blanket, couch, corner, spread, frame)
 
   // Higher treads may hide the hem, as they really would.
   floor = tower.floor_under(couch.corner(corner), couch.bearing)
@@ -73,11 +75,14 @@ fn Party.tail(
 
   // Left of the pillar and behind it, the back of the corner's own tread is in front of the hem.
   if corner.out < 0.0 and floor.x < 0.0 and floor.y < 0.0 { layer -= 1 }
-  Neighbor {
+  hanging = Neighbor {
     cel: Cel { layer, marks: sheet.marks },
     depth: couch.corner(corner).y - 0.25,
     is_in_front: hangs_in_front(couch, corner),
   }
+
+  tread = tower.tread_at(tower.bearing_of(floor, couch.bearing))
+  (hanging, Cel { layer: tower.tread_layer(tread - 1), marks: spill.marks })
 }
 
 // A tail is drawn over the sofa if either of the sides that meet at its corner can be seen. But
@@ -128,10 +133,13 @@ pub fn Party.cels(self, frame: Int, new_sheet: fn(Int) -> Sheet) -> List<Cel> {
   couch = @route.sofa(frame)
   rider = @cousins[Int(@route.rota.resting(frame))]
   spreads = Corner.all.map(corner => F64(hiding.blanket_spread(@route, corner, frame)) / 100.0)
-  var neighbors = List<Neighbor>()
+  var neighbors = List<Neighbor>(), spills = List<Cel>()
   for i, cousin in @cousins {
     if spreads[i] > 0.0 {
-      neighbors.push(@tail(new_sheet(5 + i), couch, cousin.corner, spreads[i], frame))
+      (hanging, spill) =
+        @tail(new_sheet(5 + i), new_sheet(9 + i), couch, cousin.corner, spreads[i], frame)
+      neighbors.push(hanging)
+      spills.push(spill)
     }
 
     if cousin.corner == rider.corner and resting.is_aboard(frame) { continue }
@@ -140,5 +148,5 @@ pub fn Party.cels(self, frame: Int, new_sheet: fn(Int) -> Sheet) -> List<Cel> {
 
   var sheet = new_sheet(0)
   @draw_sofa(edit sheet, frame, rider, @pose(rider, frame), spreads)
-  in_order(Cel { layer: layer_over([couch.origin]), marks: sheet.marks }, neighbors)
+  spills + in_order(Cel { layer: layer_over([couch.origin]), marks: sheet.marks }, neighbors)
 }
