@@ -57,7 +57,8 @@ These are tried in every frame of the 36 routes, for every build and gait, and e
 - No head, body, arm or leg is in the wall, the pillar, an obstacle or another cousin, and no carrier
   is in the helper's place. The marbles may be trodden on.
 - No head is in the sofa, and no elbow, knee, hand or foot is in the sofa or the stairs. No leg
-  goes through a step, measured along its middle from the hip to the toe.
+  goes through a step, measured along its middle from the hip to the toe. A carrier's hips, taken as
+  a ball as wide as the body, brush a step by 7 cm at most.
 - The blanket's tail and middle keep out of the wall, the pillar and the obstacles, but for the
   marbles.
 
@@ -91,8 +92,7 @@ These are tried on samples:
 ## What isn't checked
 NOTES.md allows all of these, and no test holds them to the figures.
 - Bodies, and limbs between their joints, aren't kept out of the upholstery. The rider sinks in by up
-  to 11 cm, and a carrier's chest by up to 8 cm. A ducking cousin's bottom can brush the step behind,
-  by up to 7 cm.
+  to 11 cm, and a carrier's chest by up to 8 cm.
 - Hair, skirts and what the rider holds are only drawn, and aren't kept out of things. The drawing of
   a cousin can stray about 10 cm over the wall.
 - The blanket isn't kept out of the sofa, the stairs or the cousins. Whoever bows to it may have

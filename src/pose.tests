@@ -60,5 +60,13 @@ test "a carrier's head and body clear the tower, the sofa and the obstacles" {
       // A cheek may be squashed against the upholstery.
       expect distance_from(couch, at) > radius / 2.0
     }
+
+    // A bottom may brush the step behind by 7 cm.
+    tread = tower.tread_at(tower.bearing_of(pose.hips, couch.bearing))
+    for step in tread..=tread + 2 {
+      before = max(-pose.hips.dot(tower.uphill(F64(step) * tower.tread_angle)), 0.0)
+      above = max(pose.hips.z - tower.tread_height(step), 0.0)
+      expect geometry.point(before, above).length() >= build.girth - 0.07
+    }
   })
 }
