@@ -43,6 +43,24 @@ fn new_mishap(route: Route, frame: Int) -> Sound? {
 
 // The sounds that start in a frame.
 pub fn sounds_in(party: Party, frame: Int) -> List<Sound> {
+  // Every voice is one of the cousins', who has those words in this frame. So the helper has none.
+  claim every sound in result {
+    if sound is :speech(speaker, text, _) {
+      party.cousins.has(speaker) and words.speech(party.route, speaker, frame) == text
+    }
+  }
+
+  // Every step is of a cousin's foot that's on a tread in this frame, and wasn't in the last.
+  claim every sound in result {
+    if sound is :step(walk, foot, _) {
+      0 <= foot < 2 and any cousin in party.cousins {
+        cousin.gait == walk
+          and party.pose(cousin, frame).feet[foot].is_planted
+          and not party.pose(cousin, frame - 1).feet[foot].is_planted
+      }
+    }
+  }
+
   var sounds = List<Sound>()
   for cousin in party.cousins {
     before = party.pose(cousin, frame - 1).feet
