@@ -57,13 +57,14 @@
 - The carpet and the curtains are never the color of the sofa.
 - The scenery trembles, as everything else does.
 - The blanket's tail is cloth. It hangs in uneven folds, sways, and crumples where it drags, plainly
-  apart from the carriers.
+  apart from the carriers. It has to hang over the gap, so a cousin may stand in front of it, with
+  their feet on the carpet.
 - A PPM picture looks as the SVG still does in a browser, and is the same alone or in the whole film.
   At width 900 the film takes no longer to make than to watch, in under 500 MB.
 
 ## Other rules that a listener would notice
 - A cousin's step starts in the frame in which that foot comes down on a tread, and each gait sounds
-  different. Feet that ride or stay planted are silent.
+  different. Feet that ride or stay planted are silent, and one that's hardly lifted is soft.
 - The helper's steps are unlike any gait's. There's one with each new dent while the sofa travels, up
   or down, and none in a frame in which it starts, stops or stands still.
 - Each bubble is wordless babble that lasts through its frames and no longer, above the steps. Each

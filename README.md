@@ -14,14 +14,39 @@ Build it with `stet build`, and then:
     tmp/main --seed 7 --frame 203 > thanks.svg   # one frame of it
 
 A film is one animated SVG with no script, which loops every 96 seconds at 10 frames a second. It's
-about 22 MB, so a browser takes a few seconds to open it. A viewer that can't animate shows its first
+about 24 MB, so a browser takes a few seconds to open it. A viewer that can't animate shows its first
 frame.
 
 The seed is any 64-bit signed number, and is 1 if it's left out. Frames count from 0, and frame 960
-is frame 0 again. The exit code is 2 for a bad option, and 1 if the picture can't be written.
+is frame 0 again. The exit code is 2 for a bad option, and 1 if the output can't be written. If
+whatever is reading standard output stops, so does the run, with 141.
+
+## Making a video
+Save the sound, and then pipe the pictures into an encoder, such as ffmpeg:
+
+    tmp/main --seed 7 --out sofa.wav
+    tmp/main --seed 7 --format ppm |
+      ffmpeg -f image2pipe -c:v ppm -framerate 10 -i - -i sofa.wav \
+        -c:v libx264 -pix_fmt yuv420p -c:a aac sofa.mp4
+
+Use the same seed for both. AAC adds a moment of silence at each end, so for a video that loops with
+no gap, use `-c:a flac sofa.mkv` instead.
+
+`--format` is `svg`, `ppm` or `wav`. Without it, an `--out` name that ends in `.ppm` or `.wav` chooses
+that format, and anything else is SVG.
+- **ppm** is binary P6: one picture with `--frame`, or else all 960, back to back, written as they're
+  made. `--width` is an even number from 180 to 1800, and is 900 if it's left out. The height is
+  1160/900 of that, to the nearest even number. At 900 the film is 3 GB, so it's best piped. It takes
+  about 14 seconds on four cores or 45 on one, and 70 MB of memory.
+- **wav** is mono and 16-bit, with 44,100 samples a second, for exactly 96 seconds. Frame F begins at
+  sample 4410 × F. There are the cousins' steps and voices, and a fourth, deeper set of steps. A
+  draught blows under the beam, the clock ticks, the sofa's springs creak as it's heaved, and the
+  marbles rattle.
+
+`--width` is refused with SVG or WAV, and `--frame` with WAV.
 
 ## What's proved
-These hold for every seed. They're about what happens, and stop short of how it's drawn.
+These hold for every seed. They're about what happens, and stop short of how it's drawn or played.
 - In every frame exactly one cousin is off carrying duty, and the helper is given that one's corner.
 - The cousins rest in turn, for equal times, and each is thanking the gap in the frame before they
   go back to carrying. A cousin who's thanking is given their own words of thanks to say.
@@ -38,9 +63,14 @@ These hold for every seed. They're about what happens, and stop short of how it'
 - The loop comes back to where it began: 960 frames later the sofa is turned the same way, four
   storeys straight up, everyone has the same duty and is at the same point in their stride, and the
   scenery is on the same tracing. That the rest of the picture comes back is only tested.
+- Every voice that's cued in a frame is that of a cousin who has those words to say in it, so the
+  helper is given none. Every step that's cued in a gait is for a cousin with that gait, whose foot is
+  planted in that frame and wasn't in the one before. It's only tested that none is left out, how long
+  a voice lasts, when the helper steps, and that the samples follow the cues.
+- The height that's worked out for a PPM picture is the even number nearest to the page's shape.
 
-The compiler also checks that making a picture uses no clock, file or outside randomness, so a seed
-always makes the same film.
+The compiler also checks that making a picture or the sound uses no clock, file or outside
+randomness, so a seed always makes the same film.
 
 ## What's only tested
 A seed chooses one of 288 routes. The tests try 36, which have every length of sofa with every pair
@@ -80,23 +110,40 @@ These are tried on the finished frames of those routes, each with one seed's fam
 - Each obstacle is drawn in the place that the sofa is measured against.
 - The cat stares at the helper's corner, and dents are drawn under it.
 - The frames round the join match those a loop later, stroke for stroke.
+- Nobody has a foot drawn on the blanket in a changeover, or both feet at any time.
+- A step is cued just when a foot comes down, and the helper's with each new dent while the sofa
+  travels, and never at a standstill. A voice is heard in just the frames that have its speaker's
+  bubble, and is louder there than all the rest.
 
 These are tried on samples:
 - A still's SVG has just the frame's marks, in order and with solid fills, and the animation shows the
-  same as the stills. The tests read the SVG themselves, and don't open it in a browser.
+  same as the stills. The tests read the animation themselves, and don't play it in a browser.
+- Three PPM pictures, 900 and 1800 wide, match Chromium's pictures of their SVG stills, if Chromium is
+  there to ask. At five widths, somebody standing behind what hides the gap would change no pixel.
+- One whole film of pictures is made within 96 seconds and 500 MB, and stops with its reader. Eight of
+  its pictures are compared with `--frame`'s.
+- Every piece of scenery trembles, and so do the title and the names.
+- The blanket's tail has an outline with hollows and creases of uneven lengths. It sways, and its
+  crumples lie on the stairs.
+- The gaits, the helper and the mishaps differ in their spectra, and the voices in pitch. Shouts are
+  louder, and only the question rises. A mishap's noise is heard while they're in it, and only then.
+- A sound starts on its frame's first sample, and carries on over the join with no click. The track is
+  scaled so that its loudest sample is 3 dB short of clipping.
 - Each cousin steps in the rhythm of their own gait, and no two gaits move a cousin alike.
 - The walls, windows, pillar, curtains and stairs are drawn from the seed's own house.
 - Five names are listed, and only the fifth is scribbled out. Keepsakes have a place to spare.
 - No two of a thousand seeds in a row make the same house, family or sofa.
 
 ## What isn't checked
+No test can say that the sound is gentle or that the tail looks like cloth, and none runs ffmpeg.
+
 NOTES.md allows all of these, and no test holds them to the figures.
 - Bodies, and limbs between their joints, aren't kept out of the upholstery. The rider sinks in by up
   to 11 cm, and a carrier's chest by up to 8 cm.
 - Hair, skirts and what the rider holds are only drawn, and aren't kept out of things. The drawing of
   a cousin can stray about 10 cm over the wall.
 - The blanket isn't kept out of the sofa, the stairs or the cousins. Whoever bows to it may have
-  their head in its folds.
+  their head in its folds, and a wide stride may catch the edge of its crumples.
 - The curtains are drawn in front of everyone, and nothing is measured against them, not even the
   sofa.
 
@@ -104,9 +151,13 @@ NOTES.md allows all of these, and no test holds them to the figures.
 All in src/:
 - **What happens:** rota (who rests), route (the sofa's way up), sofa, tower, gait, pose, resting and
   hiding.
-- **How it looks:** house, scenery, obstacles, upholstery, family, figure, blanket, words and evidence.
-  party and film put them in order.
-- **The materials:** dealer, geometry, colors, crayon, letters, flipbook and svg.
+- **How it looks:** house, scenery, obstacles, upholstery, family, figure, blanket, drape, words and
+  evidence. party and film put them in order.
+- **How it sounds:** score says what starts in each frame, foley and voice make the sounds, and
+  soundtrack mixes them.
+- **The materials:** dealer, geometry, colors, crayon, letters, grain, flipbook and canvas, and the
+  formats svg, ppm and wav.
 - **The proofs** that aren't beside their code: clearance and looping.
-- **Tests with no module:** bodies keeps people and the blanket out of things. samples, watching and
-  viewer are helpers, for the routes to try, finished frames and reading SVG.
+- **Tests with no module:** bodies keeps people and the blanket out of things. samples, watching,
+  viewer and listening are helpers, for the routes to try, finished frames, reading SVG and measuring
+  sound.
