@@ -13,16 +13,30 @@ fn tail_in(film: Film, frame: Int) -> List<Mark> {
   sheet.marks + spill.marks
 }
 
+// Whether the cloth is anywhere well inside a string that's pulled tight round it.
+fn has_hollow(marks: [Mark]) -> Bool {
+  fills = marks.filter(mark => mark.ink.fill is not none)
+  string = geometry.hull(fills.flat_map(mark => mark.points))
+  for i, from in string {
+    for step in 1..8 {
+      at = from.mix(string[(i + 1) % string.size], F64(step) / 8.0)
+      if fills.all(mark => watching.distance_to(mark, at) > 6.0) { return true }
+    }
+  }
+
+  false
+}
+
+// Here the hollow isn't halfway along its stretch of string.
+expect has_hollow(tail_in(Film(4), 46))
+
 test "the tail isn't a cone: its outline has hollows, and it hangs in uneven folds" (
   seed: Int,
   frame: u16,
 ) {
   film = Film(seed)
   marks = tail_in(film, Int(frame))
-  fills = marks.filter(mark => mark.ink.fill is not none)
-  outline = geometry.hull(fills.flat_map(mark => mark.points))
-  middles = List.filled_by(outline.size, i => outline[i].mix(outline[(i + 1) % outline.size], 0.5))
-  expect middles.any(at => fills.all(mark => watching.distance_to(mark, at) > 4.0))
+  expect has_hollow(marks)
 
   // The creases are drawn before the cloth's own outline.
   dark = colors.darker(film.party.blanket.color)
