@@ -1,13 +1,15 @@
 # Notes
 
 ## Open questions
-- Is a reader that stops a failed write? When it's reading standard output, the run ends quietly with
-  141, as it always has. Any other failed write exits with 1, even to a named pipe whose reader stops.
+- With `--no-curtains`, is it right that the blanket stays down in the two pauses that had a curtain?
+  The ticket wants what was behind the curtains to show, but there that's the helper's place, and
+  rule 1 outranks it. So for those few seconds the tail hangs over the gap, as it does on the way up,
+  and may hide a cousin behind it.
 
 ## What must always hold
-1. The helper is never seen, in any format or at any width. In every frame, the pillar, a curtain or
-   the blanket hides the gap. The helper fits right under its corner, so the gap is that corner and
-   the space down to the stairs.
+1. The helper is never seen, in any format or at any width, with the curtains or without. In every
+   frame, the pillar, a curtain or the blanket hides the gap. The helper fits right under its corner,
+   so the gap is that corner and the space down to the stairs.
 2. One cousin is always resting, and all four corners are always held. The cushions may be empty in
    a changeover: whoever has no hand on the sofa is resting, and one lets go as the other takes
    hold.
@@ -34,6 +36,8 @@
    than any other face, even a hidden one, or the gap. A bubble keeps one speaker from start to end.
 10. Sound and picture keep in step. Every step and voice belongs to something in that frame, and the
     helper never has a voice. The sound never clips.
+11. `--no-curtains` makes the same film: the same house, family and sofa, the same way up, the same
+    words at the same times, and byte for byte the same sound.
 
 ## Other rules that a viewer would notice
 - Each cousin has a corner and a gait of their own. The helper takes the corner of whoever is
@@ -41,7 +45,10 @@
 - The loop is four storeys. On each, one cousin rides, there's one mishap (a low beam, a clock,
   clutter or marbles), and the cousins change places at the front.
 - On each storey they pause with the helper's corner behind the pillar or a curtain, and the rider
-  lifts the blanket right off.
+  lifts the blanket right off. Where that curtain has been taken down, they still pause, but the
+  blanket stays over the corner and the rider carries on with their pastime.
+- `--no-curtains` leaves out the curtains, with their rails and rings. Nothing is hung or built in
+  their place, and nothing on the walls moves.
 - Each mishap gets one shout, for a second or more. The question is asked once, in the last storey's
   pause, for two seconds or more. Any cousin may shout or ask, and a shout may come as they walk up
   to the obstacle.
@@ -61,6 +68,8 @@
   their feet on the carpet.
 - A PPM picture looks as the SVG still does in a browser, and is the same alone or in the whole film.
   At width 900 the film takes no longer to make than to watch, in under 500 MB.
+- When the reader of standard output stops, the run ends quietly with 141. Any other failed write
+  exits with 1, even to a named pipe whose reader stops.
 
 ## Other rules that a listener would notice
 - A cousin's step starts in the frame in which that foot comes down on a tread, and each gait sounds
