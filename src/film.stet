@@ -26,7 +26,7 @@ import ./upholstery
 import ./wav
 import ./words
 
-// Everything that a seed decides.
+// Everything that a seed decides, and whether the curtains are up.
 pub data Film {
   seed: Int,
   home: House,
@@ -35,11 +35,11 @@ pub data Film {
   evidence: Evidence,
 }
 
-// With no ports, neither this nor the pictures below can depend on anything but the seed.
-pub fn Film.new(seed: Int) -> Film uses nothing {
+// With no ports, neither this nor the pictures below can depend on anything but their arguments.
+pub fn Film.new(seed: Int, has_curtains: Bool = true) -> Film uses nothing {
   var rng = random.new(seed), sofas = Dealer(seed), houses = Dealer(seed)
   cloth = upholstery.choose(edit sofas)
-  way_up = route.choose(edit rng, sofas.pick(sofa.Length.all))
+  way_up = route.Route { ..route.choose(edit rng, sofas.pick(sofa.Length.all)), has_curtains }
   home = house.choose(edit rng, edit houses, cloth.color)
   cousins = family.choose(edit rng, cloth.color)
   Film {

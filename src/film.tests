@@ -86,10 +86,14 @@ test "the helper's corner and the space under it are drawn over, in every frame"
 test "somebody standing in the gap would make no difference to a picture, at any width" {
   set_time_limit(120s)
   (seed, width) = each((7, 180), (11, 400), (0, 602), (26, 900), (3, 1800))
-  var film = Film(seed)
+  var film = Film(seed, has_curtains: each(true, false))
   (film.party.blanket.color, film.home.pillar, film.home.curtains) = (0xff00ff, 0x00ffff, 0x00ff00)
   (printer, backdrops) = (ppm.Printer(width), watching.solid_scenery(film))
-  for number in 41..frames by 120 {
+  for number in 0..frames {
+    if number % 120 != 41 and not (number % 12 == 0 and film.party.route.is_at_breather(number)) {
+      continue
+    }
+
     couch = film.party.route.sofa(number)
     corner = couch.corner(film.party.route.rota.resting(number))
     screens = watching.picture(film, backdrops, number).filter(
@@ -264,4 +268,33 @@ test "every bit of the seed counts, in the house and the family" (seed: Int, bit
 test "the sofa stands out from the carpet and the curtains" (seed: Int) {
   film = Film(seed)
   expect not [film.home.carpet, film.home.curtains].has(film.party.upholstery.color)
+}
+
+test "without curtains, a seed has the same house, family, sofa and way up" (seed: Int) {
+  var film = Film(seed, has_curtains: false)
+  film.party.route.has_curtains = true
+  expect film == Film(seed)
+}
+
+// A rail and its rings are drawn in one piece with their curtain.
+test "without curtains, the rest of the scenery is the same, and there's nothing new" (seed: Int) {
+  var hung = Film(seed), bare = Film(seed, has_curtains: false)
+  (hung.home.curtains, bare.home.curtains) = (0x00ff00, 0x00ff00)
+  before = hung.backdrops(-2000, 6000)
+  rest = before.filter(piece => not is_filled_with(piece.marks[0], 0x00ff00, :hard))
+  expect rest.size < before.size and bare.backdrops(-2000, 6000) == rest
+}
+
+test "without curtains, what moves is only drawn differently while a curtain hid the gap" {
+  set_time_limit(120s)
+  bare = each(watching.every_film().filter(film => not film.party.route.has_curtains))
+  var hung = copy bare
+  hung.party.route.has_curtains = true
+  for number in 0..frames {
+    route = hung.party.route
+    x = tower.project(route.sofa(number).corner(route.rota.resting(number))).x
+    is_behind_curtain = hiding.curtain(route, rota.shift_of(number)) is some(panel)
+      and panel.top_left.x < x < panel.bottom_right.x
+    if not is_behind_curtain { expect bare.frame(number) == hung.frame(number) }
+  }
 }

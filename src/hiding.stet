@@ -36,6 +36,8 @@ fn Panel.covers(self, gap: Gap) -> Bool {
 
 // A storey has a curtain if the helper has an outer corner there, where the pillar is little help.
 pub fn curtain(route: Route, storey: Int) -> Panel? {
+  if not route.has_curtains { return none }
+
   (left, right, bearing) = match route.rota.rider(storey) {
     :upper_outer => (1.55, tower.wall_radius, 88.0)
     :lower_outer => (-tower.wall_radius, -1.53, 280.0)

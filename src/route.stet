@@ -16,7 +16,7 @@ pub table Mishap | bearing: F64 | delay: F64 {
 pub const start_bearing = 13.0
 
 // Once a shift, the cousins catch their breath. They happen to do it just where the helper's corner
-// is behind the pillar or a curtain.
+// is behind the pillar or a curtain, if the curtains are up.
 pub table breather_bearing(helper: Corner) -> F64 {
   :upper_outer => 62.0
   :upper_inner => 136.0
@@ -26,8 +26,9 @@ pub table breather_bearing(helper: Corner) -> F64 {
 
 const breather_frames = 22.0
 
-// `mishaps` has one for each corner, for the shift in which the helper has that corner.
-pub data Route { rota: Rota, length: sofa.Length, mishaps: [Mishap; 4] }
+// `mishaps` has one for each corner, for the shift in which the helper has that corner. The
+// curtains along the way change what hides the helper, but not where the sofa goes.
+pub data Route { rota: Rota, length: sofa.Length, mishaps: [Mishap; 4], has_curtains: Bool = true }
 
 pub fn choose(edit rng: random.Rng, length: sofa.Length) -> Route {
   var order: [Corner; 4] = [:upper_outer, :upper_inner, :lower_inner, :lower_outer]

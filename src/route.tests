@@ -56,3 +56,12 @@ test "the other tests try all twelve changeovers, each of them where the loop jo
   expect every_route().any(route => route.rota.order[3] == from and route.rota.order[0] == to)
     == (from != to)
 }
+
+test "the other tests try every flight with the curtains down" {
+  bare = every_route().filter(route => not route.has_curtains)
+  tried = bare.flat_map(route => List.filled_by(4, shift => route.flight(shift)))
+  for route in samples.possible_routes() {
+    expect tried.has(route.flight(0))
+    if route.rota.rider(3).out > 0.0 { expect bare.any(one => one.flight(3) == route.flight(3)) }
+  }
+}

@@ -49,9 +49,24 @@ fn covering_routes() -> List<Route> {
   routes
 }
 
-const covering = covering_routes()
+// Only a flight with the helper at an outer corner has a curtain to lose. Each of those comes last
+// in one of these routes, since that's when the question is asked.
+fn bare_routes() -> List<Route> {
+  var routes = List<Route>(), seen = Set<Flight>()
+  for route in possible_routes() {
+    last = route.flight(3)
+    if last.helper.out < 0.0 or seen.has(last) { continue }
+    seen.add(last)
+    routes.push(Route { ..route, has_curtains: false })
+  }
 
-// A few dozen routes, which between them have every feature of every possible one.
+  routes
+}
+
+const covering = covering_routes() + bare_routes()
+
+// A few dozen routes, which between them have every feature of every possible one, and every flight
+// with the curtains down.
 pub fn every_route() -> List<Route> { covering }
 
 // Spots all over a box that holds the whole sofa, from its feet to the top of its back.

@@ -99,3 +99,11 @@ test "a voice is heard in just the frames that have a bubble, and is its speaker
     expect speakers[frame] == watching.find_bubbles(film, frame).map(bubble => bubble.speaker)
   }
 }
+
+test "the same sounds start in every frame, with the curtains or without" {
+  set_time_limit(120s)
+  party = each(every_film()).party
+  var other = copy party
+  other.route.has_curtains = not party.route.has_curtains
+  for frame in 0..rota.frames { expect sounds_in(other, frame) == sounds_in(party, frame) }
+}

@@ -12,8 +12,8 @@ import ./tower
 
 // A seed's film, where the cousins' skins are colors that nothing else has, so that they can be
 // picked out.
-pub fn film_of(seed: Int) -> Film {
-  var made = Film(seed)
+pub fn film_of(seed: Int, has_curtains: Bool = true) -> Film {
+  var made = Film(seed, has_curtains)
   for i, edit cousin in made.party.cousins { cousin.skin = 0x104000 + i * 0x200000 }
   made
 }

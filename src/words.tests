@@ -161,7 +161,7 @@ test "every bubble plainly comes from a cousin who's in sight, all through a fil
 }
 
 test "every bubble plainly comes from a cousin who's in sight, in any seed" (seed: Int, nth: u8) {
-  film = film_of(seed)
+  film = film_of(seed, has_curtains: each(true, false))
   spoken = List
     .filled_by(rota.frames, frame => frame)
     .filter(
