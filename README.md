@@ -21,6 +21,18 @@ The seed is any 64-bit signed number, and is 1 if it's left out. Frames count fr
 is frame 0 again. The exit code is 2 for a bad option, and 1 if the output can't be written. If
 whatever is reading standard output stops, so does the run, with 141.
 
+## Taking the curtains down
+`--no-curtains` leaves out the curtains, with their rails and rings, so that you can watch the cousins
+behind them:
+
+    tmp/main --seed 7 --no-curtains --out bare.svg
+
+It works for the film and for `--frame`, as SVG or PPM. It's the same house, family and sofa, going up
+the same way with the same words. It's accepted with WAV too, and makes no difference to the sound.
+
+The helper still isn't seen. In the two pauses where a curtain hid the other corner, the rider leaves
+the blanket hanging over it, instead of lifting it for a shake.
+
 ## Making a video
 Save the sound, and then pipe the pictures into an encoder, such as ffmpeg:
 

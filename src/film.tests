@@ -298,3 +298,19 @@ test "without curtains, what moves is only drawn differently while a curtain hid
     if not is_behind_curtain { expect bare.frame(number) == hung.frame(number) }
   }
 }
+
+test "cousins who were behind a curtain are in sight once it's down" {
+  (seed, number, name) = each(
+    (7, 105, "TOM"),
+    (7, 545, "TESS"),
+    (0, 310, "LULU"),
+    (0, 310, "QUINN"),
+    (11, 790, "ADA"),
+    (11, 790, "NELL"),
+  )
+  has_curtains = each(true, false)
+  film = watching.film_of(seed, has_curtains)
+  cousin = film.party.cousins.first_where(one => one.name == name) else panic("there's no {name}")
+  marks = watching.picture(film, watching.scenery_in(film, number), number)
+  expect watching.find_face(marks, cousin).is_in_sight(marks) == not has_curtains
+}

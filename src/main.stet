@@ -1,4 +1,5 @@
-// other-corner [--seed N] [--frame N] [--format svg|ppm|wav] [--width N] [--out FILE]
+// other-corner [--seed N] [--frame N] [--format svg|ppm|wav] [--width N] [--no-curtains]
+//   [--out FILE]
 import cli
 import io
 import ./film { Film }
@@ -16,6 +17,7 @@ data Options {
   frame: FrameNumber?,  // draw just this frame, counting from 0
   format: Format?,      // what to make, if not by the ending of --out, or else svg
   width: ppm.Width?,    // make PPM pictures this many pixels wide, instead of 900
+  no_curtains: Bool,    // leave out the curtains, with their rails and rings
   out: cli.File?,       // save to this file instead of printing
 }
 
@@ -24,6 +26,7 @@ Options is cli.Cli {
   frame as "-f --frame N",
   format as "--format",
   width as "--width N",
+  no_curtains as "--no-curtains",
   out as "-o --out FILE"
 }
 
@@ -40,7 +43,8 @@ table refusal(format: Format, has_width: Bool, has_frame: Bool) -> LogLine? {
 }
 
 fn write(options: Options, format: Format, add: fn([u8]) fails io.Error) {
-  (film, width) = (Film(options.seed), options.width else flipbook.width)
+  film = Film(options.seed, has_curtains: not options.no_curtains)
+  width = options.width else flipbook.width
   match (format, options.frame.map(frame => frame % rota.frames)) {
     (:svg, some(frame)) => add(film.still(frame))
     (:svg, none) => add(film.animation())

@@ -84,6 +84,9 @@ test "a refusal exits with 2, names the option and writes nothing" with scenario
     ("--frame 0 --format svg --width 900", "width"),
     ("--format wav --width 450", "width"),
     ("--format wav --frame 0", "frame"),
+    ("--no-curtains --frame 0 --format svg --width 450", "width"),
+    ("--no-curtains --format wav --frame 0", "frame"),
+    ("--frame 0 --no-curtains=yes", "no-curtains"),
   )
   out = each("", " --out still.ppm")
   with_tool(() => {
@@ -113,5 +116,53 @@ test "the sound is 96 seconds long, and is the seed's own" with scenarios {
     sound = read_file_bytes("sofa.wav") else panic("it wasn't saved")
     expect sound.size == 44 + 2 * 4_233_600
     expect sound == Film(7).sound() and sound != Film(8).sound()
+  })
+}
+
+test "--no-curtains takes them out of a still, wherever it comes" with scenarios {
+  (options, seed, frame) = each(
+    ("--seed 7 --frame 105 --no-curtains --out still.svg", 7, 105),
+    ("--seed 11 --frame 1750 --out still.svg --no-curtains", 11, 790),
+    ("--no-curtains --seed 7 --frame 203 --out still.svg", 7, 203),
+  )
+  with_tool(() => {
+    expect run_command(options) == CommandResult {}
+    expect read_file("still.svg") == Film(seed, has_curtains: false).still(frame)
+    expect read_file("still.svg") != Film(seed).still(frame)
+  })
+}
+
+test "--no-curtains takes them out of a picture, at any width" with scenarios {
+  set_time_limit(120s)
+  (options, seed, frame, width) = each(
+    ("--no-curtains --seed 7 --frame 545", 7, 545, 900),
+    ("--seed 0 --frame 310 --format ppm --width 400 --no-curtains", 0, 310, 400),
+  )
+  var wanted = List<u8>()
+  Film(seed, has_curtains: false).pictures(width, frame, frame + 1, one => wanted.extend(one))
+  with_tool(() => {
+    expect run_command("{options} --out still.ppm") == CommandResult {}
+    expect read_file_bytes("still.ppm") == wanted
+  })
+}
+
+test "--no-curtains leaves the sound as it is" with scenarios {
+  set_time_limit(120s)
+  with_tool(() => {
+    expect run_command("--seed 7 --no-curtains --out bare.wav") == CommandResult {}
+    expect read_file_bytes("bare.wav") == Film(7).sound()
+  })
+}
+
+test "--no-curtains doesn't make a width right for SVG" with scenarios {
+  with_tool(() => {
+    refused = run_command("--no-curtains --frame 0 --width 450")
+    expect refused.exit_code == 2 and refused == run_command("--frame 0 --width 450")
+  })
+}
+
+test "--help describes --no-curtains" with scenarios {
+  with_tool(() => {
+    expect run_command("--help").stdout.contains("--no-curtains   leave out the curtains")
   })
 }

@@ -277,3 +277,10 @@ test "the upper outer cousin's thanks don't point at the cousin above them" {
   expect (bubble.tip - find_face(marks, bubble.speaker).center).length()
     < (bubble.tip - above.center).length()
 }
+
+test "Tess still says thank you with the curtains down" {
+  film = film_of(7, has_curtains: false)
+  expect find_bubbles(film, 203).map(bubble => bubble.speaker.name) == ["TESS"]
+  expect find_writing(watching.picture(film, [], 203), "THANK YOU", letter_height) is not none
+  check_speakers(film, watching.scenery_in(film, 203), 203)
+}

@@ -74,10 +74,11 @@ def check_is_plain(element):
         check_is_plain(child)
 
 
-film = draw()
-check_is_plain(film.find(SVG + "g"))
-for frame in [0, 1, 2, 137, 216, 500, 777, FRAMES - 1, FRAMES, FRAMES + 1]:
-    still = picture(draw("--frame", str(frame)), 0)
-    assert len(still) > 300, f"frame {frame} is nearly blank"
-    for part in [0.01, 0.99]:
-        assert picture(film, (frame + part) / 10) == still, f"frame {frame} isn't its still"
+for options in [[], ["--no-curtains"]]:
+    film = draw(*options)
+    check_is_plain(film.find(SVG + "g"))
+    for frame in [0, 1, 2, 137, 216, 500, 777, FRAMES - 1, FRAMES, FRAMES + 1]:
+        still = picture(draw(*options, "--frame", str(frame)), 0)
+        assert len(still) > 300, f"frame {frame} is nearly blank"
+        for part in [0.01, 0.99]:
+            assert picture(film, (frame + part) / 10) == still, f"frame {frame} isn't its still"
