@@ -36,6 +36,8 @@ fn Panel.covers(self, gap: Gap) -> Bool {
 
 // A storey has a curtain if the helper has an outer corner there, where the pillar is little help.
 pub fn curtain(route: Route, storey: Int) -> Panel? {
+  claim if not route.has_curtains { result is none }
+
   if not route.has_curtains { return none }
 
   (left, right, bearing) = match route.rota.rider(storey) {
@@ -71,6 +73,11 @@ fn needs_blanket(route: Route, corner: Corner, frame: Int) -> Bool {
 pub fn blanket_spread(route: Route, corner: Corner, frame: Int) -> Percent {
   claim if corner == route.rota.resting(frame) and not is_screened(route, corner, frame) {
     result == 100
+  }
+
+  // A curtain that's been taken down is never relied on.
+  claim if corner == route.rota.resting(frame) and not route.has_curtains {
+    result == 100 or is_behind_pillar(Gap(route.sofa(frame), corner))
   }
 
   if needs_blanket(route, corner, frame) { return 100 }

@@ -61,6 +61,15 @@ pub fn speech(route: Route, cousin: Cousin, frame: Int) -> Text? {
   }
 }
 
+// With the curtains down, the sofa goes the same way up, and the same words come at the same times.
+pub proof fn curtains_change_no_words_or_way(route: Route, cousin: Cousin, frame: Int) {
+  require 0 <= frame < rota.frames
+
+  spec bare = Route { ..route, has_curtains: false }
+  claim identical(bare.sofa(frame), route.sofa(frame))
+  claim speech(bare, cousin, frame) == speech(route, cousin, frame)
+}
+
 const letter_height = 21.0
 const line_height = 30.0
 
