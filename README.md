@@ -63,7 +63,11 @@ These hold for every seed. They're about what happens, and stop short of how it'
 - The cousins rest in turn, for equal times, and each is thanking the gap in the frame before they
   go back to carrying. A cousin who's thanking is given their own words of thanks to say.
 - The blanket is told to hang all the way down over the helper's corner, unless that corner is
-  reckoned to be behind the pillar or a curtain. That reckoning is only tested.
+  reckoned to be behind the pillar or a curtain. With the curtains down, only the pillar counts. That
+  reckoning is only tested.
+- Taking a route's curtains down leaves the sofa in the same place in every frame, and gives each
+  cousin the same words to say. That the option changes nothing else about a seed, or its sound, is
+  only tested.
 - In every frame the sofa keeps its shape, and is 3 cm or more from the wall, the pillar and the
   obstacles, and that far above the stairs. No corner moves 17 cm from one frame to the next.
   - The build measures every position that the sofa can take on the lowest storey, and the proof
@@ -86,13 +90,14 @@ randomness, so a seed always makes the same film.
 
 ## What's only tested
 A seed chooses one of 288 routes. The tests try 36, which have every length of sofa with every pair
-of storeys that can follow one another, and all twelve changeovers at the loop's join.
+of storeys that can follow one another, and all twelve changeovers at the loop's join. They try 12 more
+with the curtains down, which have every length of sofa on every kind of storey.
 
 All 288 are tried for what's said. Each mishap gets one shout of a second or more, the question is
 asked once for two seconds or more, and thanks and "MY TURN" have their own frames. Each has one
 speaker.
 
-These are tried in every frame of the 36 routes, for every build and gait, and every pastime:
+These are tried in every frame of those 48 routes, for every build and gait, and every pastime:
 - Carriers have both hands on their corner and a foot on a tread. Planted feet don't slide, no
   carrier's limb is stretched, no head moves half a metre from one frame to the next, and the rider
   stays on the cushions.
@@ -126,6 +131,8 @@ These are tried on the finished frames of those routes, each with one seed's fam
 - A step is cued just when a foot comes down, and the helper's with each new dent while the sofa
   travels, and never at a standstill. A voice is heard in just the frames that have its speaker's
   bubble, and is louder there than all the rest.
+- The same sounds are cued with the curtains or without. On the 12 routes without, all that moves is
+  drawn just the same, except while the helper's corner would be behind a curtain.
 
 These are tried on samples:
 - A still's SVG has just the frame's marks, in order and with solid fills, and the animation shows the
@@ -143,6 +150,8 @@ These are tried on samples:
   scaled so that its loudest sample is 3 dB short of clipping.
 - Each cousin steps in the rhythm of their own gait, and no two gaits move a cousin alike.
 - The walls, windows, pillar, curtains and stairs are drawn from the seed's own house.
+- `--no-curtains` keeps a seed's house, family, sofa and route, and takes nothing but the curtains from
+  the scenery. Seed 7's sound is the same, byte for byte.
 - Five names are listed, and only the fifth is scribbled out. Keepsakes have a place to spare.
 - No two of a thousand seeds in a row make the same house, family or sofa.
 
