@@ -58,40 +58,42 @@ that format, and anything else is SVG.
 `--width` is refused with SVG or WAV, and `--frame` with WAV.
 
 ## What's proved
-These hold for every seed. They're about what happens, and stop short of how it's drawn or played.
-- In every frame exactly one cousin is off carrying duty, and the helper is given that one's corner.
-- The cousins rest in turn, for equal times, and each is thanking the gap in the frame before they
-  go back to carrying. A cousin who's thanking is given their own words of thanks to say.
-- The blanket is told to hang all the way down over the helper's corner, unless that corner is
-  reckoned to be behind the pillar or a curtain. With the curtains down, only the pillar counts. That
-  reckoning is only tested.
-- Taking a route's curtains down leaves the sofa in the same place in every frame, and gives each
-  cousin the same words to say. That the option changes nothing else about a seed, or its sound, is
-  only tested.
-- In every frame the sofa keeps its shape, and is 3 cm or more from the wall, the pillar and the
-  obstacles, and that far above the stairs. No corner moves 17 cm from one frame to the next.
-  - The build measures every position that the sofa can take on the lowest storey, and the proof
-    shows that each frame has one of those, raised by whole storeys. That's why stet notes that
-    `survey` is slow to work out.
-  - It's only tested that the measuring is right, that the higher storeys are like the lowest, and
-    that the sofa and the treads are drawn where they're measured. Nothing is said of the moments
-    between frames.
-- The loop comes back to where it began: 960 frames later the sofa is turned the same way, four
-  storeys straight up, everyone has the same duty and is at the same point in their stride, and the
-  scenery is on the same tracing. That the rest of the picture comes back is only tested.
-- Every voice that's cued in a frame is that of a cousin who has those words to say in it, so the
-  helper is given none. Every step that's cued in a gait is for a cousin with that gait, whose foot is
-  planted in that frame and wasn't in the one before. It's only tested that none is left out, how long
-  a voice lasts, when the helper steps, and that the samples follow the cues.
-- The height that's worked out for a PPM picture is the even number nearest to the page's shape.
+These hold for every seed. They're about the plan of each frame: where things are, and who does what.
+That the pictures and the sound follow the plan is only tested.
+- **One cousin rests.** In every frame exactly one isn't carrying, and the helper has that one's corner.
+- **The rests are fair.** The cousins rest in turn, for equal times, and each ends their rest by
+  thanking the gap, in their own words.
+- **The helper's corner is covered.** The blanket is all the way down over it, unless the program finds
+  that the pillar or a curtain hides it. A curtain that's been taken down never counts. That the program
+  finds this correctly is only tested.
+- **Taking the curtains down changes neither the sofa's way up nor what's said,** in any frame. That
+  `--no-curtains` takes them down, and leaves the house, the family and the sound alone, is only tested.
+- **The sofa is solid.** In every frame it's unbent, and 3 cm or more from the wall, the pillar, the
+  stairs and the obstacles. No corner moves as much as 17 cm from one frame to the next. Nothing is said
+  of the moments between frames.
+  - The proof rests on measuring every position of the sofa on the lowest storey. It's only tested
+    that the measuring is right, that the higher storeys are like the lowest, and that the sofa doesn't
+    change length between storeys.
+  - Obstacles are measured as rods with round ends. Their drawings can stick out of those, as the
+    corners of the books do.
+- **The loop comes back to where it began.** After 960 frames the sofa is four storeys straight up,
+  and turned the same way. Everyone has the same job and is at the same point in their stride, and the
+  scenery is at the same point in its trembling. That everything else comes back is only tested.
+- **The helper has no voice.** A voice only starts in a frame in which a cousin has those words to say.
+  That every bubble gets a voice, which lasts as long as it does, is only tested.
+- **A cousin's step only sounds when their foot comes down,** and in their own gait. That no step is
+  left out, and when the helper's are heard, is only tested.
+- **A PPM picture keeps the page's shape.** Its height is the nearest even number to 1160/900 of its
+  width.
 
 The compiler also checks that making a picture or the sound uses no clock, file or outside
 randomness, so a seed always makes the same film.
 
 ## What's only tested
-A seed chooses one of 288 routes. The tests try 36, which have every length of sofa with every pair
-of storeys that can follow one another, and all twelve changeovers at the loop's join. They try 12 more
-with the curtains down, which have every length of sofa on every kind of storey.
+A seed chooses one of 288 routes, each a length of sofa, an order of resting and an order of mishaps.
+The tests try 36, which have every length of sofa with every pair of storeys that can follow one
+another, and all twelve changeovers at the loop's join. They try 12 more with the curtains down, which
+have every length of sofa on every kind of storey.
 
 All 288 are tried for what's said. Each mishap gets one shout of a second or more, the question is
 asked once for two seconds or more, and thanks and "MY TURN" have their own frames. Each has one
@@ -178,7 +180,8 @@ All in src/:
   soundtrack mixes them.
 - **The materials:** dealer, geometry, colors, crayon, letters, grain, flipbook and canvas, and the
   formats svg, ppm and wav.
-- **The proofs** that aren't beside their code: clearance and looping.
+- **The proofs** that aren't beside their code: clearance and looping. The build does
+  clearance's measuring, which is why stet notes that `survey` is slow to work out.
 - **Tests with no module:** bodies keeps people and the blanket out of things. samples, watching,
   viewer and listening are helpers, for the routes to try, finished frames, reading SVG and measuring
   sound.
