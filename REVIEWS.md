@@ -1,5 +1,47 @@
 # Reviews
 
+## 2027-01-07, a second look, where the first didn't (8dce4e0)
+**No bug found.**
+
+### For the owner to decide
+No rule plainly forbids these. The first is the one that a viewer is likeliest to notice.
+1. **A name can point at the wrong cousin, or at the helper's place.** Rule 9 in NOTES.md only covers
+   bubbles, and a name's color still matches its owner's clothes.
+   - `--seed 117 --frame 138`: NELL is written just over Tom, and its pointer ends on his head, though
+     Nell is in plain view below him. That lasts from frame 127 to 149. In 158 of seeds 0 to 199, a
+     pointer at some time ends on another's head while both are in sight, mostly for a moment.
+   - `--seed 181 --frame 625`: Vic is hidden, so VIC and UMA both point at Uma, from frame 617 to 633.
+     All 200 seeds have a moment like that.
+   - `--seed 66 --frame 398 --no-curtains`: Mo is hidden behind the blanket's tail, and MO points at the
+     tail, as if Mo were the one under it. It points there in frames 370, 380 and 390 too.
+2. **The SVG film stalls briefly at the join, in a browser that's struggling.** Headless Chromium, on
+   four cores with no GPU, showed only 5 to 8 of the 10 frames a second. In two whole plays of seed 7,
+   the longest stall was at the join, 0.32 and 0.33 s, where the usual wait is about 0.13 s. Ten more
+   joins stalled for 0.23 to 0.43 s. Other stalls reached 0.30 s, so it hardly stands out there, and I
+   couldn't try a real screen. The frames themselves join cleanly, so a video isn't affected. Rule 6
+   says that nobody can see the join, so watch it once in your own browser.
+3. **Two SVGs pasted into one web page spoil each other's colors.** With the text of
+   `--seed 7 --frame 203` and then `--seed 11 --frame 281` in one HTML file, the first has a black
+   curtain and blots for its title and bubble, and the second has green stairs. Both are right as files,
+   or in `<img>`. README.md doesn't say which ways are meant to work.
+4. **A dozing rider's face can be hidden for 11 seconds on end:** Nell's, in frames 290 to 399 of
+   `--seed 66 --no-curtains`. With the curtains it's 6.7 s. So the 40% of a ride that README.md gives for
+   the tested films doesn't quite hold for all: 5 of seeds 0 to 599 have a ride of 39% without curtains.
+   With them, the least is 43%. This adds to the first point of the review below.
+
+### What was tried
+- **The project's tests of finished frames and sound, on 240 other seeds** in place of their 48 films, a
+  third without curtains. They cover feet on treads and off the blanket, hands, the cat, dents, tags,
+  the join, steps, and voices above the rest. All passed but the 40% above, which stopped at seed 788956.
+- **Playing the film in real time** in Chromium, and in an `<img>`. With its animation taken out, it's
+  frame 0, pixel for pixel.
+- **All 811 widths,** for one frame. Each has the right size, and in each of 48 patches its average color
+  is within 2 in 255 of the picture at 900.
+- **The beam** is never drawn over a head that's nearer than it, in 200 seeds.
+- **By eye:** about 60 frames of a dozen seeds, with the join, the four mishaps and climbing on.
+- **Options and output:** a value for `--no-curtains`, joined short options, `-` and an empty name, a name
+  that isn't UTF-8, a folder, a private file, appending through /dev/stdout, and a closed output.
+
 ## 2027-01-07, after `--no-curtains` (cd61334)
 **No bug found.**
 
