@@ -129,6 +129,38 @@ pub fn Face.is_in_sight(self, marks: [Mark]) -> Bool {
   not marks[@end..].any(mark => @is_under(mark))
 }
 
+pub fn Face.is_covered(self, marks: [Mark]) -> Bool {
+  marks[@end..].any(mark => is_opaque(mark) and is_over(mark, @center))
+}
+
+// The first two conditions only save time.
+fn is_over(mark: Mark, at: Point) -> Bool {
+  spare = F64(mark.ink.width)
+  mark.points.any(one => one.y < at.y + spare)
+    and mark.points.any(one => one.y > at.y - spare)
+    and distance_to(mark, at) <= 0.0
+}
+
+// A cousin's name that was found in a frame, with the strip of paper that it's written on.
+pub data Name { cousin: Cousin, center: Point, paper: Mark, pointer: Mark? }
+
+// A name is drawn as its paper, then any pointer, and then its letters. `marks` are the words' layer.
+pub fn find_names(marks: [Mark], cousins: [Cousin]) -> List<Name> {
+  var names = List<Name>()
+  for i, paper in marks {
+    if paper.ink.color != colors.paper or paper.ink.fill is not none { continue }
+    pointer: Mark? = if marks[i + 1].ink.width == 3 { marks[i + 1] } else { none }
+    start = if pointer is none { i + 1 } else { i + 2 }
+    cousin = cousins.first_where(
+      one => marks[start].ink.color == colors.mix(one.color, colors.black, 20)
+    ) else panic("a name is nobody's")
+    written = find_writing(marks[start..], cousin.name, 21.0) else panic("{cousin.name} is missing")
+    names.push(Name { cousin, center: written.center, paper, pointer })
+  }
+
+  names
+}
+
 // A speech bubble that was found in a frame. Its speaker is the cousin whose color it's drawn in.
 // `tip` is the end of its tail.
 pub data Bubble { speaker: Cousin, tail: Mark, tip: Point }

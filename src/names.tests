@@ -1,0 +1,39 @@
+// These look at the names in finished frames, as a viewer does.
+import ./crayon { Mark }
+import ./film { Film }
+import ./flipbook { Backdrop }
+import ./tower
+import ./watching { Face, Name, film_of }
+
+// The names in a frame, and everybody's face, in the order of their corners.
+data View { names: List<Name>, faces: List<Face>, is_covered: List<Bool> }
+
+fn view_of(film: Film, scenery: [Backdrop], number: Int) -> View {
+  cels = film.frame(number).cels
+  words = cels.filter(cel => cel.layer == tower.words_layer).flat_map(cel => cel.marks)
+  marks: List<Mark> = flipbook.flatten(scenery, cels, number).flat_map(cel => cel.marks)
+  faces = film.party.cousins.map(cousin => watching.find_face(marks, cousin))
+  View {
+    names: watching.find_names(words, film.party.cousins),
+    faces,
+    is_covered: faces.map(face => face.is_covered(marks)),
+  }
+}
+
+fn View.name(self, text: Str) -> Name {
+  @names.first_where(name => name.cousin.name == text) else panic("{text} isn't written")
+}
+
+test "a hidden cousin's name doesn't point at the blanket, or at whoever is in front" {
+  (seed, number, has_curtains, text) = each(
+    (66, 398, false, "MO"),
+    (181, 625, true, "VIC"),
+    (117, 138, true, "ALFIE"),
+    (7, 140, false, "PIP"),
+  )
+  film = film_of(seed, has_curtains)
+  view = view_of(film, watching.scenery_in(film, number), number)
+  name = view.name(text)
+  expect view.is_covered[Int(name.cousin.corner)]
+  expect name.pointer is none
+}
