@@ -4,6 +4,7 @@ import ./film { Film }
 import ./flipbook { Backdrop }
 import ./tower
 import ./watching { Face, Name, film_of }
+import ./rota
 
 // The names in a frame, and everybody's face, in the order of their corners.
 data View { names: List<Name>, faces: List<Face>, is_covered: List<Bool> }
@@ -36,4 +37,25 @@ test "a hidden cousin's name doesn't point at the blanket, or at whoever is in f
   name = view.name(text)
   expect view.is_covered[Int(name.cousin.corner)]
   expect name.pointer is none
+}
+
+fn check_names(film: Film, scenery: [Backdrop], number: Int) {
+  view = view_of(film, scenery, number)
+  for name in view.names {
+    if view.is_covered[Int(name.cousin.corner)] { expect name.pointer is none }
+  }
+}
+
+test "no name points at the wrong place, all through a film" {
+  set_time_limit(120s)
+  film = each(watching.every_film())
+  scenery = watching.opaque_scenery(film)
+  for number in 0..rota.frames { check_names(film, scenery, number) }
+}
+
+type FrameNumber = Int where 0 <= it < rota.frames
+
+test "no name points at the wrong place, in any seed" (seed: Int, number: FrameNumber) {
+  film = film_of(seed, has_curtains: each(true, false))
+  check_names(film, watching.scenery_in(film, number), number)
 }
