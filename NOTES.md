@@ -38,6 +38,8 @@
     helper never has a voice. The sound never clips.
 11. `--no-curtains` makes the same film: the same house, family and sofa, the same way up, the same
     words at the same times, and byte for byte the same sound.
+12. No name points at another cousin or at the helper's place, and every cousin has a name or a bubble
+    in every frame. While the middle of a face is covered, its name has no pointer.
 
 ## Other rules that a viewer would notice
 - Each cousin has a corner and a gait of their own. The helper takes the corner of whoever is

@@ -6,7 +6,8 @@ import ./geometry { Point, heading, oval, point, whole }
 // How a mark is made. One that has a fill is closed, and hides whatever was drawn under it.
 pub data Ink { color: Color, width: Int, opacity: Percent, fill: Color? = none }
 
-pub data Mark { ink: Ink, points: List<Point> }
+// A label doesn't show. It's for finding the mark again, once the picture has been put together.
+pub data Mark { ink: Ink, points: List<Point>, label: Int? = none }
 
 // How hard the crayon is pressed when coloring in. Sizes are in pixels.
 pub table Pressure | width: Int | spacing: F64 | opacity: Percent | smudge: Percent | stray: F64 {
@@ -58,6 +59,8 @@ pub fn Sheet.line(edit self, path: [Point], color: Color, width: Int = 4, opacit
   points = @trace(path)
   @marks.push(Mark { ink: Ink { color, width, opacity }, points })
 }
+
+pub fn Sheet.label_last_mark(edit self, label: Int) { @marks[@marks.size - 1].label = label }
 
 // Goes round a shape, and a little past where it began.
 pub fn Sheet.outline(
@@ -163,4 +166,24 @@ pub fn Sheet.ball(edit self, center: Point, radius: F64, color: Color) {
 // Whether these marks hide whatever is under them at this point.
 pub fn hides(marks: [Mark], at: Point) -> Bool {
   marks.any(mark => mark.ink.fill is not none and geometry.encloses(mark.points, at))
+}
+
+// A line that's no stronger than this can be seen through.
+pub const sketchy: Percent = 70
+
+// Whether a mark's fill or its line is over a point, or within `margin` of it.
+pub fn Mark.covers(self, at: Point, margin: F64) -> Bool {
+  if @ink.opacity <= sketchy { return false }
+
+  // Most marks are far above or below.
+  reach = F64(@ink.width) / 2.0 + margin
+  if @points.all(one => one.y < at.y - reach) or @points.all(one => one.y > at.y + reach) {
+    return false
+  }
+
+  for i in 1..@points.size {
+    if geometry.distance_to_line(at, @points[i - 1], @points[i]) < reach { return true }
+  }
+
+  @ink.fill is not none and geometry.encloses(@points, at)
 }

@@ -44,7 +44,7 @@ test "in every frame that it's in, the cat stares at the helper's corner" {
   var frames_with_cat = 0, frames_with_dots = 0
   for frame in 0..rota.frames {
     marks =
-      film.frame(frame).cels.filter(cel => cel.layer == tower.wall_layer).flat_map(cel => cel.marks)
+      film.scene(frame).cels.filter(cel => cel.layer == tower.wall_layer).flat_map(cel => cel.marks)
     target = project(helpers_corner(film, frame))
     var eyes = List<Point>()
     for i, white in marks {

@@ -190,6 +190,7 @@ fn draw_face(edit sheet: Sheet, face: Canvas, mood: Mood, has_glasses: Bool) {
   }
 }
 
+// The last mark is labeled with the cousin's corner.
 pub fn draw(edit sheet: Sheet, cousin: Cousin, pose: Pose, couch: Sofa, frame: Int) {
   build = cousin.build
   (neck, hips) = (project(pose.neck(build)), project(pose.hips))
@@ -223,6 +224,7 @@ pub fn draw(edit sheet: Sheet, cousin: Cousin, pose: Pose, couch: Sofa, frame: I
     pose.mood,
     cousin.has_glasses,
   )
+  sheet.label_last_mark(Int(cousin.corner))
 }
 
 // Whatever a rider has brought along to pass the time.

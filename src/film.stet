@@ -141,18 +141,40 @@ pub fn Film.backdrops(self, least_scroll: Int, most_scroll: Int) -> List<Backdro
   backdrops
 }
 
-pub fn Film.frame(self, number: Int) -> Frame {
+// All that moves in a frame, but for the names.
+pub fn Film.scene(self, number: Int) -> Frame {
   drawing = number.floor_mod(frames)
-  var cats = @sheet(drawing, 0), tags = @sheet(drawing, 1)
+  var cats = @sheet(drawing, 0), bubbles = @sheet(drawing, 1)
   @evidence.draw_cats(edit cats, @party, number)
-  words.draw(edit tags, @party, number)
+  words.draw_bubbles(edit bubbles, @party, number)
 
   var cels: List<Cel> = [Cel { layer: tower.wall_layer, marks: cats.marks }]
   cels.append(@evidence.dents(@party, number, part => @sheet(drawing, 10 + part)))
   cels.append(@party.cels(number, part => @sheet(drawing, 50 + part)))
-  cels.push(Cel { layer: tower.words_layer, marks: tags.marks })
+  cels.push(Cel { layer: tower.words_layer, marks: bubbles.marks })
   cels.retain(cel => not cel.marks.is_empty())
   Frame { scroll: tower.scroll_to(@party.route.bearing(number)), cels }
+}
+
+// The middle of a face, as it's drawn, is within this many pixels of the middle of the head.
+const face_middle = 4.0
+
+// The names come last, since their pointers depend on which faces the rest has left in sight.
+pub fn Film.frame(self, backdrops: [Backdrop], number: Int) -> Frame {
+  drawing = number.floor_mod(frames)
+  var frame = @scene(number), sheet = @sheet(drawing, 2)
+  words.draw_names(edit sheet, @party, number, (cousin, head) => {
+    flipbook.any_after(
+      backdrops,
+      frame.cels,
+      number,
+      Int(cousin),
+      mark => mark.covers(head, face_middle),
+    )
+  })
+
+  frame.cels.insert(0, Cel { layer: tower.words_layer, marks: sheet.marks })
+  frame
 }
 
 pub fn Film.captions(self, tracing: Int) -> List<Mark> {
@@ -167,19 +189,16 @@ pub fn Film.captions(self, tracing: Int) -> List<Mark> {
 pub fn Film.still(self, number: Int) -> Text uses nothing {
   require 0 <= number < frames
 
-  frame = @frame(number)
-  svg.still(
-    @backdrops(frame.scroll, frame.scroll),
-    frame,
-    @captions(flipbook.tracing_in(number)),
-    number,
-  )
+  scroll = @scene(number).scroll
+  backdrops = @backdrops(scroll, scroll)
+  svg.still(backdrops, @frame(backdrops, number), @captions(flipbook.tracing_in(number)), number)
 }
 
 pub fn Film.animation(self) -> Text uses nothing {
+  backdrops = @backdrops(@scene(0).scroll, @scene(frames).scroll)
   svg.animation(Flipbook {
-    backdrops: @backdrops(@frame(0).scroll, @frame(frames).scroll),
-    frames: List.filled_by(frames, number => @frame(number)),
+    frames: List.filled_by(frames, number => @frame(backdrops, number)),
+    backdrops,
     captions: List.filled_by(flipbook.tracings, tracing => @captions(tracing)),
   })
 }
@@ -193,11 +212,16 @@ pub fn Film.pictures<E>(self, width: ppm.Width, from: Int, to: Int, add: fn([u8]
   require 0 <= from <= to <= frames
 
   printer = ppm.Printer(width)
-  backdrops = @backdrops(@frame(0).scroll, @frame(frames).scroll)
+  backdrops = @backdrops(@scene(0).scroll, @scene(frames).scroll)
   for first in from..to by pictures_at_once {
     batch = parallel.filled_by(min(pictures_at_once, to - first), i => {
       number = first + i
-      printer.picture(backdrops, @frame(number), @captions(flipbook.tracing_in(number)), number)
+      printer.picture(
+        backdrops,
+        @frame(backdrops, number),
+        @captions(flipbook.tracing_in(number)),
+        number,
+      )
     })
 
     for picture in batch { add(picture) }

@@ -7,10 +7,11 @@ type FrameNumber = Int where 0 <= it < frames
 // Most tests look at marks. This is what makes those count for the picture that's written.
 test "a still shows the frame's marks in order, with solid fills" (seed: Int, number: FrameNumber) {
   film = Film(seed)
-  frame = film.frame(number)
 
   // This has all the scenery, so that none can have been left out as out of view by mistake.
-  cels = flipbook.flatten(film.backdrops(-2000, 6000), frame.cels, number)
+  backdrops = film.backdrops(-2000, 6000)
+  frame = film.frame(backdrops, number)
+  cels = flipbook.flatten(backdrops, frame.cels, number)
   drawn = viewer.on_page(cels.flat_map(cel => cel.marks), frame.scroll)
     + viewer.on_page(film.captions(flipbook.tracing_in(number)), 0)
   wanted = drawn.filter(mark => reaches_page(mark))
@@ -25,7 +26,7 @@ fn reaches_page(mark: Mark) -> Bool {
 
 // The scenery that's on the page in a frame, as it lies on the page.
 fn visible_scenery(film: Film, number: Int) -> List<(crayon.Ink, Point)> {
-  scroll = film.frame(number).scroll
+  scroll = film.scene(number).scroll
   var seen = List<(crayon.Ink, Point)>()
   for cel in flipbook.flatten(film.backdrops(scroll, scroll), [], number) {
     for mark in cel.marks {
@@ -51,7 +52,7 @@ test "the helper's corner and the space under it are drawn over, in every frame"
 
   // With colors that nothing else has, the three things that may hide the helper can be picked out.
   (film.party.blanket.color, film.home.pillar, film.home.curtains) = (0xff00ff, 0x00ffff, 0x00ff00)
-  var backdrops = film.backdrops(film.frame(0).scroll, film.frame(frames).scroll)
+  var backdrops = film.backdrops(film.scene(0).scroll, film.scene(frames).scroll)
   for edit backdrop in backdrops {
     backdrop.marks.retain(
       mark => is_filled_with(mark, 0x00ffff, :easy) or is_filled_with(mark, 0x00ff00, :hard)
@@ -62,7 +63,7 @@ test "the helper's corner and the space under it are drawn over, in every frame"
     couch = film.party.route.sofa(number)
     corner = couch.corner(film.party.route.rota.resting(number))
     var screens = List<Mark>()
-    for cel in flipbook.flatten(backdrops, film.frame(number).cels, number) {
+    for cel in flipbook.flatten(backdrops, film.scene(number).cels, number) {
       screens.append(
         cel.marks.filter(
           mark => is_filled_with(mark, 0xff00ff, :hard)
@@ -111,7 +112,7 @@ test "somebody standing in the gap would make no difference to a picture, at any
       }
     })
 
-    scroll = film.frame(number).scroll
+    scroll = film.scene(number).scroll
     pictures = [screens, helper + screens].map(
       marks => printer.picture([], Frame { scroll, cels: [Cel { layer: 0, marks }] }, [], number)
     )
@@ -188,7 +189,7 @@ test "the sofa's own corner never shows through what's hiding it" {
     colors.mix(0x0000ff, colors.black, 14),
     colors.mix(0x0000ff, colors.paper, 30),
   ]
-  var backdrops = film.backdrops(film.frame(0).scroll, film.frame(frames).scroll)
+  var backdrops = film.backdrops(film.scene(0).scroll, film.scene(frames).scroll)
   for edit backdrop in backdrops { backdrop.marks.retain(mark => mark.ink.fill is not none) }
 
   for number in 0..frames {
@@ -198,7 +199,7 @@ test "the sofa's own corner never shows through what's hiding it" {
 
     // This is a little way into the sofa, so that it's not on the very edge of the drawing.
     at = tower.project(couch.corner(corner).mix(couch.at(0.0, 0.0, 0.3), 0.04))
-    marks = flipbook.flatten(backdrops, film.frame(number).cels, number).flat_map(cel => cel.marks)
+    marks = flipbook.flatten(backdrops, film.scene(number).cels, number).flat_map(cel => cel.marks)
     top = marks.last_where(mark => mark.ink.fill is not none and geometry.encloses(mark.points, at))
       else panic("nothing is drawn at the corner")
     expect shades.all(shade => not is_filled_with(top, shade, :hard))
@@ -216,7 +217,7 @@ fn extent(cel: Cel, scroll: Int) -> (Point, Point) {
 // So going back to the first frame looks just like climbing on, apart from how the crayon trembles.
 test "the frame that would follow the last one has everything where the first has it" (seed: Int) {
   film = Film(seed)
-  (first, next) = (film.frame(0), film.frame(frames))
+  (first, next) = (film.frame([], 0), film.frame([], frames))
   expect first.cels.map(cel => cel.layer) == next.cels.map(cel => cel.layer)
   for i, cel in first.cels {
     (was, now) = (extent(cel, first.scroll), extent(next.cels[i], next.scroll))
@@ -228,7 +229,7 @@ test "the frame that would follow the last one has everything where the first ha
 test "the frames on either side of the join are the same a loop later, stroke for stroke" {
   film = each(watching.every_film())
   for number in -8..8 {
-    (first, next) = (film.frame(number), film.frame(number + frames))
+    (first, next) = (film.frame([], number), film.frame([], number + frames))
     climb = point(0.0, F64(next.scroll - first.scroll))
     expect next.scroll - first.scroll == tower.storeys * tower.storey_pixels
     expect first.cels.map(cel => cel.layer) == next.cels.map(cel => cel.layer)
@@ -295,7 +296,7 @@ test "without curtains, what moves is only drawn differently while a curtain hid
     x = tower.project(route.sofa(number).corner(route.rota.resting(number))).x
     is_behind_curtain = hiding.curtain(route, rota.shift_of(number)) is some(panel)
       and panel.top_left.x < x < panel.bottom_right.x
-    if not is_behind_curtain { expect bare.frame(number) == hung.frame(number) }
+    if not is_behind_curtain { expect bare.frame([], number) == hung.frame([], number) }
   }
 }
 

@@ -45,6 +45,29 @@ pub fn flatten(backdrops: [Backdrop], cels: [Cel], frame: Int) -> List<Cel> {
   shown
 }
 
+// Whether a frame has a mark that's drawn after the one with this label, and passes a test.
+pub fn any_after(
+  backdrops: [Backdrop],
+  cels: [Cel],
+  frame: Int,
+  label: Int,
+  passes: fn(Mark) -> Bool,
+) -> Bool {
+  for i, own in cels {
+    last = own.marks.find_where(mark => mark.label == label) else continue
+    for j, cel in cels {
+      if (cel.layer, j) > (own.layer, i) and cel.marks.any(passes) { return true }
+    }
+
+    return own.marks[last + 1..].any(passes)
+      or backdrops.any(
+        one => one.layer > own.layer and one.is_shown(frame) and one.marks.any(passes)
+      )
+  }
+
+  panic("no mark has that label")
+}
+
 // Whether any of the marks is on the page, or close to it, at some scroll from `least` to `most`.
 pub fn is_in_view(marks: [Mark], least: Int, most: Int) -> Bool {
   margin = 30

@@ -1,5 +1,4 @@
 // These look at the names in finished frames, as a viewer does.
-import ./crayon { Mark }
 import ./film { Film }
 import ./flipbook { Backdrop }
 import ./tower
@@ -10,9 +9,11 @@ import ./rota
 data View { names: List<Name>, faces: List<Face>, is_covered: List<Bool> }
 
 fn view_of(film: Film, scenery: [Backdrop], number: Int) -> View {
-  cels = film.frame(number).cels
+  cels = film.frame(scenery, number).cels
   words = cels.filter(cel => cel.layer == tower.words_layer).flat_map(cel => cel.marks)
-  marks: List<Mark> = flipbook.flatten(scenery, cels, number).flat_map(cel => cel.marks)
+
+  // A face that a pointer runs across is still in sight.
+  marks = watching.picture(film, scenery, number)
   faces = film.party.cousins.map(cousin => watching.find_face(marks, cousin))
   View {
     names: watching.find_names(words, film.party.cousins),

@@ -252,7 +252,7 @@ pub fn sketch_tread(edit sheet: Sheet, home: House, tread: Int) {
     face_below(around(front, wall_radius, z), around(back, wall_radius, z), tread_thickness),
     color,
     3,
-    70,
+    crayon.sketchy,
   )
 }
 

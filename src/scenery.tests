@@ -39,7 +39,7 @@ test "every planted foot has its shoe drawn on a tread that's been colored in" {
   treads.retain(backdrop => not backdrop.marks.is_empty())
 
   for frame in 0..rota.frames {
-    cels = film.frame(frame).cels
+    cels = film.scene(frame).cels
     for cousin in film.party.cousins {
       for foot in film.party.pose(cousin, frame).feet {
         if not foot.is_planted { continue }

@@ -37,7 +37,7 @@ pub fn is_filled_with(mark: Mark, color: Color, pressure: crayon.Pressure) -> Bo
 
 // A film's scenery, with only the marks that can hide something.
 pub fn solid_scenery(made: Film) -> List<Backdrop> {
-  var backdrops = made.backdrops(made.frame(0).scroll, made.frame(rota.frames).scroll)
+  var backdrops = made.backdrops(made.scene(0).scroll, made.scene(rota.frames).scroll)
   for edit backdrop in backdrops { backdrop.marks.retain(mark => mark.ink.fill is not none) }
   backdrops
 }
@@ -47,7 +47,7 @@ fn is_opaque(mark: Mark) -> Bool { mark.ink.opacity > 70 }
 
 // A film's scenery, with only the fills and the strokes that could be drawn over a face.
 pub fn opaque_scenery(made: Film) -> List<Backdrop> {
-  var backdrops = made.backdrops(made.frame(0).scroll, made.frame(rota.frames).scroll)
+  var backdrops = made.backdrops(made.scene(0).scroll, made.scene(rota.frames).scroll)
   backdrops.retain(backdrop => backdrop.layer > tower.wall_layer)
   for edit backdrop in backdrops { backdrop.marks.retain(mark => is_opaque(mark)) }
   backdrops
@@ -55,14 +55,14 @@ pub fn opaque_scenery(made: Film) -> List<Backdrop> {
 
 // All the scenery that's on the page in a frame.
 pub fn scenery_in(made: Film, number: Int) -> List<Backdrop> {
-  scroll = made.frame(number).scroll
+  scroll = made.scene(number).scroll
   made.backdrops(scroll, scroll)
 }
 
-// The marks of a frame over some scenery, from back to front.
+// The marks of a frame over some scenery, from back to front, but for the names.
 pub fn picture(made: Film, scenery: [Backdrop], number: Int) -> List<Mark> {
   var marks = List<Mark>()
-  for cel in take flipbook.flatten(scenery, made.frame(number).cels, number) {
+  for cel in take flipbook.flatten(scenery, made.scene(number).cels, number) {
     marks.append(cel.marks)
   }
 
@@ -144,7 +144,8 @@ fn is_over(mark: Mark, at: Point) -> Bool {
 // A cousin's name that was found in a frame, with the strip of paper that it's written on.
 pub data Name { cousin: Cousin, center: Point, paper: Mark, pointer: Mark? }
 
-// A name is drawn as its paper, then any pointer, and then its letters. `marks` are the words' layer.
+// A name is drawn as its paper, then any pointer, and then its letters. `marks` are the words'
+// layer.
 pub fn find_names(marks: [Mark], cousins: [Cousin]) -> List<Name> {
   var names = List<Name>()
   for i, paper in marks {
@@ -168,7 +169,7 @@ pub data Bubble { speaker: Cousin, tail: Mark, tip: Point }
 // A bubble is drawn as its paper and a line round that, and then its tail in the same way.
 pub fn find_bubbles(made: Film, number: Int) -> List<Bubble> {
   marks =
-    made.frame(number).cels.filter(cel => cel.layer == tower.words_layer).flat_map(cel => cel.marks)
+    made.scene(number).cels.filter(cel => cel.layer == tower.words_layer).flat_map(cel => cel.marks)
   var bubbles = List<Bubble>(), next = 0
   while marks[next..].find_where(mark => mark.ink.fill is not none) is some(skipped) {
     paper = next + skipped

@@ -193,7 +193,7 @@ fn tags_in(party: Party, frame: Int) -> List<Tag> {
 }
 
 // A name has no pointer if it would cross one of the faces in `speakers`.
-fn Tag.draw(self, edit sheet: Sheet, speakers: [Point]) {
+fn Tag.draw(self, edit sheet: Sheet, speakers: [Point], is_in_sight: Bool = true) {
   target = if @is_speech { @head + @side * 34.0 } else { @head }
   way = (target - @center).normalize_or_zero()
   edge = @center + (way / @reach).normalize_or_zero() * @reach
@@ -216,7 +216,7 @@ fn Tag.draw(self, edit sheet: Sheet, speakers: [Point]) {
     sheet.line([@center - half, @center + half], colors.paper, 34, 78)
     tip = target - way * 40.0
     is_in_the_way = speakers.any(head => geometry.distance_to_line(head, edge, tip) < head_room)
-    if (tip - edge).dot(way) > 8.0 and not is_in_the_way {
+    if is_in_sight and (tip - edge).dot(way) > 8.0 and not is_in_the_way {
       sheet.line([edge + way * 3.0, tip], colors.mix(@color, colors.black, 30), 3)
     }
   }
@@ -228,8 +228,24 @@ fn Tag.draw(self, edit sheet: Sheet, speakers: [Point]) {
   }
 }
 
-pub fn draw(edit sheet: Sheet, party: Party, frame: Int) {
+pub fn draw_bubbles(edit sheet: Sheet, party: Party, frame: Int) {
+  for tag in tags_in(party, frame) {
+    if tag.is_speech { tag.draw(edit sheet, []) }
+  }
+}
+
+// `is_covered` says whether anything is drawn over a cousin at a point.
+pub fn draw_names(
+  edit sheet: Sheet,
+  party: Party,
+  frame: Int,
+  is_covered: fn(Corner, Point) -> Bool,
+) {
   tags = tags_in(party, frame)
   speakers = tags.filter(tag => tag.is_speech).map(tag => tag.head)
-  for tag in tags.sorted_by(tag => tag.is_speech) { tag.draw(edit sheet, speakers) }
+  for i, tag in tags {
+    if not tag.is_speech {
+      tag.draw(edit sheet, speakers, not is_covered(Corner.all[i], tag.head))
+    }
+  }
 }

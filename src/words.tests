@@ -82,7 +82,7 @@ test "each cousin is seen to thank the gap, in a bubble that points at them" {
     for beat in rota.thanks_beat..rota.swap_beat {
       frame = shift * rota.shift_frames + beat
       marks = watching.picture(film, scenery, frame)
-      scroll = F64(film.frame(frame).scroll)
+      scroll = F64(film.scene(frame).scroll)
       for line in cousin.thanks.lines() {
         said = find_writing(marks, line, letter_height) else panic("{line} isn't in frame {frame}")
         expect not crayon.hides(marks[said.end..], said.center)
@@ -100,7 +100,7 @@ test "each cousin is seen to thank the gap, in a bubble that points at them" {
 test "each cousin's name, or else what they're saying, is written in the frame" {
   film = each(every_film())
   for frame in 0..rota.frames by 7 {
-    marks = watching.picture(film, [], frame)
+    marks = film.frame([], frame).cels.flat_map(cel => cel.marks)
     for cousin in film.party.cousins {
       text = speech(film.party.route, cousin, frame) else cousin.name
       expect text.lines().all(line => find_writing(marks, line, letter_height) is not none)
@@ -115,7 +115,8 @@ test "a bubble that's squeezed against the edge of the page keeps off its speake
     else panic("nobody is speaking")
 
   var sheet = Sheet(seed, 0)
-  draw(edit sheet, party, frame)
+  draw_bubbles(edit sheet, party, frame)
+  draw_names(edit sheet, party, frame, (_, _) => false)
   forehead = project(party.pose(speaker, frame).head(speaker.build)) - point(0.0, 22.0)
   expect not crayon.hides(sheet.marks, forehead)
 }
@@ -127,7 +128,8 @@ fn check_speakers(film: Film, scenery: [flipbook.Backdrop], frame: Int) {
   corner = couch.corner(film.party.route.rota.resting(frame))
   floor = tower.floor_under(corner, couch.bearing)
   for bubble in find_bubbles(film, frame) {
-    marks = watching.picture(film, scenery, frame)
+    cels = flipbook.flatten(scenery, film.frame(scenery, frame).cels, frame)
+    marks = cels.flat_map(cel => cel.marks)
     face = find_face(marks, bubble.speaker)
     expect face.is_in_sight(marks)
 
