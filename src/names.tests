@@ -1,8 +1,10 @@
 // These look at the names in finished frames, as a viewer does.
+import ./crayon { Mark }
 import ./film { Film }
 import ./flipbook { Backdrop }
 import ./tower
-import ./watching { Face, Name, film_of }
+import ./watching { Face, Name, distance_to, film_of }
+import ./geometry { Point }
 import ./rota
 
 // The names in a frame, and everybody's face, in the order of their corners.
@@ -38,6 +40,40 @@ test "a hidden cousin's name doesn't point at the blanket, or at whoever is in f
   name = view.name(text)
   expect view.is_covered[Int(name.cousin.corner)]
   expect name.pointer is none
+}
+
+// Whether the face is nearer to a point than any other that's in sight.
+fn View.is_nearest(self, own: Int, at: Point) -> Bool {
+  for i, other in @faces {
+    if i == own or @is_covered[i] { continue }
+    if (other.center - at).length() <= (@faces[own].center - at).length() { return false }
+  }
+
+  true
+}
+
+// Whether a pointer touches the skin of any other face that's in sight.
+fn View.crosses_a_face(self, own: Int, pointer: Mark) -> Bool {
+  for i, other in @faces {
+    if i == own or @is_covered[i] { continue }
+    if distance_to(pointer, other.center) <= other.radius { return true }
+  }
+
+  false
+}
+
+fn tip_of(pointer: Mark) -> Point { pointer.points[pointer.points.size - 1] }
+
+test "a name doesn't point at the cousin above its own, or across their face" {
+  (seed, number, has_curtains, text) =
+    each((117, 138, true, "NELL"), (117, 138, true, "TOM"), (7, 140, false, "TOM"))
+  film = film_of(seed, has_curtains)
+  view = view_of(film, watching.scenery_in(film, number), number)
+  name = view.name(text)
+  own = Int(name.cousin.corner)
+  pointer = name.pointer else panic("it has no pointer")
+  expect view.is_nearest(own, name.center) and view.is_nearest(own, tip_of(pointer))
+  expect not view.crosses_a_face(own, pointer)
 }
 
 fn check_names(film: Film, scenery: [Backdrop], number: Int) {

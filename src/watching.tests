@@ -97,7 +97,7 @@ pub fn distance_to(mark: Mark, at: Point) -> F64 {
 
 // A face that was found among marks. `features` are the points that its eyes and mouth are drawn
 // through, and `end` is the index just after the mouth.
-pub data Face { center: Point, features: List<Point>, end: Int }
+pub data Face { center: Point, radius: F64, features: List<Point>, end: Int }
 
 pub fn is_cheek(mark: Mark) -> Bool { mark.ink.color == colors.red and mark.ink.opacity == 40 }
 
@@ -111,8 +111,10 @@ pub fn find_face(marks: [Mark], cousin: Cousin) -> Face {
     + (marks[cheek..].find_where(mark => mark.ink.color == lips) else panic("it has no mouth"))
   eyes = marks[cheek..mouth].filter(mark => mark.ink.color == colors.black)
   expect eyes.size == 2
+  center = middle(marks[skin])
   Face {
-    center: middle(marks[skin]),
+    center,
+    radius: marks[skin].points.map(at => (at - center).length()).max() else panic("it has no skin"),
     features: eyes.flat_map(eye => eye.points) + marks[mouth].points,
     end: mouth + 1,
   }
