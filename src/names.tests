@@ -76,10 +76,22 @@ test "a name doesn't point at the cousin above its own, or across their face" {
   expect not view.crosses_a_face(own, pointer)
 }
 
-fn check_names(film: Film, scenery: [Backdrop], number: Int) {
-  view = view_of(film, scenery, number)
+fn check_names(film: Film, view: View, number: Int) {
+  couch = film.party.route.sofa(number)
+  corner = couch.corner(film.party.route.rota.resting(number))
+  (top, floor) = (tower.project(corner), tower.project(tower.floor_under(corner, couch.bearing)))
   for name in view.names {
-    if view.is_covered[Int(name.cousin.corner)] { expect name.pointer is none }
+    own = Int(name.cousin.corner)
+    if view.is_covered[own] {
+      expect name.pointer is none
+    } else if name.pointer is some(pointer) {
+      tip = tip_of(pointer)
+      distance = (tip - view.faces[own].center).length()
+      expect distance < 45.0 and distance < geometry.distance_to_line(tip, top, floor)
+      expect view.is_nearest(own, tip) and not view.crosses_a_face(own, pointer)
+    } else {
+      expect view.is_nearest(own, name.center)
+    }
   }
 }
 
@@ -87,12 +99,40 @@ test "no name points at the wrong place, all through a film" {
   set_time_limit(120s)
   film = each(watching.every_film())
   scenery = watching.opaque_scenery(film)
-  for number in 0..rota.frames { check_names(film, scenery, number) }
+  var in_sight = 0, pointers = 0
+  for number in 0..rota.frames {
+    view = view_of(film, scenery, number)
+    check_names(film, view, number)
+    in_sight += view.names.count(name => not view.is_covered[Int(name.cousin.corner)])
+    pointers += view.names.count(name => name.pointer is not none)
+  }
+
+  // So the rules can't be kept by leaving the pointers out.
+  expect F64(pointers) > 0.9 * F64(in_sight)
 }
 
 type FrameNumber = Int where 0 <= it < rota.frames
 
 test "no name points at the wrong place, in any seed" (seed: Int, number: FrameNumber) {
   film = film_of(seed, has_curtains: each(true, false))
-  check_names(film, watching.scenery_in(film, number), number)
+  check_names(film, view_of(film, watching.scenery_in(film, number), number), number)
+}
+
+// A name hops when it moves by more than a letter's height, apart from how its cousin moves.
+test "a name that hops stays put for the next three frames, even at the join" {
+  set_time_limit(120s)
+  film = each(watching.every_film())
+  var offsets = Map<(rota.Corner, Int), Point>(), last_hops = Map<rota.Corner, Int>()
+  for number in 0..rota.frames + 4 {
+    view = view_of(film, [], number % rota.frames)
+    for name in view.names {
+      corner = name.cousin.corner
+      offset = name.center - view.faces[Int(corner)].center
+      offsets[(corner, number)] = offset
+      before = offsets.get((corner, number - 1)) else continue
+      if (offset - before).length() <= 21.0 { continue }
+      if last_hops.get(corner) is some(last) { expect number - last > 3 }
+      last_hops[corner] = number
+    }
+  }
 }
