@@ -39,7 +39,8 @@
 11. `--no-curtains` makes the same film: the same house, family and sofa, the same way up, the same
     words at the same times, and byte for byte the same sound.
 12. No name points at another cousin or at the helper's place, and every cousin has a name or a bubble
-    in every frame. While the middle of a face is covered, its name has no pointer.
+    in every frame. While the middle of a face is covered, its name has no pointer. A pointer ends
+    nearer its own cousin's face than the gap or any other face in sight, and crosses none of those.
 
 ## Other rules that a viewer would notice
 - Each cousin has a corner and a gait of their own. The helper takes the corner of whoever is
@@ -57,8 +58,12 @@
 - Thanks is a bow to the gap, and lasts 24 frames. The next to rest then says "MY TURN" for 10.
 - In a changeover, the cousin at the lower outer corner edges round to the front of the sofa, and
   the one at the upper outer corner crouches while the cousin behind them speaks.
-- Names may hop. A hidden cousin keeps their name, since it lets a viewer count to four. A name has
-  no pointer while it would cross the face of whoever is speaking.
+- A cousin who's in sight has a pointer, or else their name is nearer their face than any other in
+  sight, unless the crowd leaves no room. A hidden cousin keeps their name, since it lets a viewer
+  count to four.
+- Names may hop, but then stay for four frames or more, so they don't flit. They go by who's in sight,
+  so they may be in other places with the curtains down.
+- A face is covered by anything that's drawn within 4 pixels of its middle, even an arm or a lollipop.
 - The near flight of stairs is only sketched until the cousins reach it, so that it doesn't hide them.
   A face that's behind the sketch counts as in sight.
 - Faces are always drawn toward the viewer, and some letters are backward, on purpose.

@@ -21,6 +21,15 @@ The seed is any 64-bit signed number, and is 1 if it's left out. Frames count fr
 is frame 0 again. The exit code is 2 for a bad option, and 1 if the output can't be written. If
 whatever is reading standard output stops, so does the run, with 141.
 
+## The names
+Each cousin's name follows them about, and points at their face. While the middle of the face is
+covered, the name stays but has no pointer. A pointer is also left out if it could be taken to mean
+another cousin or the gap, and then the name is nearer its own cousin than any other who's in sight.
+
+The limit is a crowd in which two faces overlap. There may be no room for that, and then the name has
+no pointer and may be nearer the wrong one, as EZRA is in `--seed 18 --frame 109`. In seeds 0 to 799,
+that happens in about one film in 30, for one or two frames.
+
 ## Taking the curtains down
 `--no-curtains` leaves out the curtains, with their rails and rings, so that you can watch the cousins
 behind them:
@@ -126,6 +135,10 @@ These are tried on the finished frames of those routes, each with one seed's fam
   the speaker's than any other, or the helper's place. Frames of random seeds are tried too.
 - Each cousin's thanks can be read, in a bubble that points at them.
 - Names and bubbles keep off the faces and off each other, and every bubble has a tail.
+- A face whose middle is covered has no pointer. A pointer ends nearer its own face than the gap or any
+  other face in sight, and crosses none of those. Frames of random seeds are tried too.
+- Nine in ten names of cousins in sight have a pointer, and the rest are nearest their own face. A name
+  that hops stays for four frames.
 - Each obstacle is drawn in the place that the sofa is measured against.
 - The cat stares at the helper's corner, and dents are drawn under it.
 - The frames round the join match those a loop later, stroke for stroke.
@@ -133,8 +146,8 @@ These are tried on the finished frames of those routes, each with one seed's fam
 - A step is cued just when a foot comes down, and the helper's with each new dent while the sofa
   travels, and never at a standstill. A voice is heard in just the frames that have its speaker's
   bubble, and is louder there than all the rest.
-- The same sounds are cued with the curtains or without. On the 12 routes without, all that moves is
-  drawn just the same, except while the helper's corner would be behind a curtain.
+- The same sounds are cued with the curtains or without. On the 12 routes without, all that moves but
+  the names is drawn just the same, except while the helper's corner would be behind a curtain.
 
 These are tried on samples:
 - A still's SVG has just the frame's marks, in order and with solid fills, and the animation shows the
@@ -174,8 +187,8 @@ NOTES.md allows all of these, and no test holds them to the figures.
 All in src/:
 - **What happens:** rota (who rests), route (the sofa's way up), sofa, tower, gait, pose, resting and
   hiding.
-- **How it looks:** house, scenery, obstacles, upholstery, family, figure, blanket, drape, words and
-  evidence. party and film put them in order.
+- **How it looks:** house, scenery, obstacles, upholstery, family, figure, blanket, drape, words, names
+  and evidence. party and film put them in order.
 - **How it sounds:** score says what starts in each frame, foley and voice make the sounds, and
   soundtrack mixes them.
 - **The materials:** dealer, geometry, colors, crayon, letters, grain, flipbook and canvas, and the

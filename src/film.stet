@@ -12,6 +12,7 @@ import ./geometry { point, rectangle }
 import ./hiding
 import ./house { House }
 import ./letters
+import ./names
 import ./obstacles { Obstacle }
 import ./party { Party }
 import ./ppm
@@ -141,6 +142,10 @@ pub fn Film.backdrops(self, least_scroll: Int, most_scroll: Int) -> List<Backdro
   backdrops
 }
 
+pub fn Film.all_backdrops(self) -> List<Backdrop> {
+  @backdrops(@scene(0).scroll, @scene(frames).scroll)
+}
+
 // All that moves in a frame, but for the names.
 pub fn Film.scene(self, number: Int) -> Frame {
   drawing = number.floor_mod(frames)
@@ -159,20 +164,40 @@ pub fn Film.scene(self, number: Int) -> Frame {
 // The middle of a face, as it's drawn, is within this many pixels of the middle of the head.
 const face_middle = 4.0
 
-// The names come last, since their pointers depend on which faces the rest has left in sight.
-pub fn Film.frame(self, backdrops: [Backdrop], number: Int) -> Frame {
-  drawing = number.floor_mod(frames)
-  var frame = @scene(number), sheet = @sheet(drawing, 2)
-  words.draw_names(edit sheet, @party, number, (cousin, head) => {
-    flipbook.any_after(
-      backdrops,
-      frame.cels,
-      number,
-      Int(cousin),
-      mark => mark.covers(head, face_middle),
-    )
-  })
+// A face counts as hidden if there's something solid over all of these, from its middle.
+const face_spots = [
+  point(0.0, 0.0),
+  point(-16.0, 0.0),
+  point(16.0, 0.0),
+  point(0.0, -16.0),
+  point(0.0, 16.0),
+]
 
+// How much of each cousin's face is in sight in a frame.
+fn Film.sights(self, backdrops: [Backdrop], number: Int) -> List<names.Sight> {
+  (cels, heads) = (@scene(number).cels, @party.heads(number))
+  List.filled_by(heads.size, i => {
+    is_covered =
+      flipbook.any_after(backdrops, cels, number, i, mark => mark.covers(heads[i], face_middle))
+    if not is_covered { return :clear }
+
+    is_hidden = face_spots.all(spot => flipbook.any_after(backdrops, cels, number, i, mark => {
+      mark.ink.fill is not none and mark.covers(heads[i] + spot, 0.0)
+    }))
+
+    if is_hidden { :hidden } else { :partly }
+  })
+}
+
+// Where the names go in the frames `from..to`. That depends on who's in sight in the frames round
+// them too, so `backdrops` has to be all of them.
+pub fn Film.plan_names(self, backdrops: [Backdrop], from: Int, to: Int) -> names.Plan {
+  names.Plan(@party, from, to, number => @sights(backdrops, number))
+}
+
+pub fn Film.frame(self, plan: names.Plan, number: Int) -> Frame {
+  var frame = @scene(number), sheet = @sheet(number.floor_mod(frames), 2)
+  plan.draw(edit sheet, @party, number)
   frame.cels.insert(0, Cel { layer: tower.words_layer, marks: sheet.marks })
   frame
 }
@@ -189,15 +214,17 @@ pub fn Film.captions(self, tracing: Int) -> List<Mark> {
 pub fn Film.still(self, number: Int) -> Text uses nothing {
   require 0 <= number < frames
 
-  scroll = @scene(number).scroll
-  backdrops = @backdrops(scroll, scroll)
-  svg.still(backdrops, @frame(backdrops, number), @captions(flipbook.tracing_in(number)), number)
+  var backdrops = @all_backdrops()
+  frame = @frame(@plan_names(backdrops, number, number + 1), number)
+  backdrops.retain(backdrop => flipbook.is_in_view(backdrop.marks, frame.scroll, frame.scroll))
+  svg.still(backdrops, frame, @captions(flipbook.tracing_in(number)), number)
 }
 
 pub fn Film.animation(self) -> Text uses nothing {
-  backdrops = @backdrops(@scene(0).scroll, @scene(frames).scroll)
+  backdrops = @all_backdrops()
+  plan = @plan_names(backdrops, 0, frames)
   svg.animation(Flipbook {
-    frames: List.filled_by(frames, number => @frame(backdrops, number)),
+    frames: List.filled_by(frames, number => @frame(plan, number)),
     backdrops,
     captions: List.filled_by(flipbook.tracings, tracing => @captions(tracing)),
   })
@@ -212,16 +239,13 @@ pub fn Film.pictures<E>(self, width: ppm.Width, from: Int, to: Int, add: fn([u8]
   require 0 <= from <= to <= frames
 
   printer = ppm.Printer(width)
-  backdrops = @backdrops(@scene(0).scroll, @scene(frames).scroll)
+  backdrops = @all_backdrops()
+  plan = @plan_names(backdrops, from, to)
   for first in from..to by pictures_at_once {
     batch = parallel.filled_by(min(pictures_at_once, to - first), i => {
       number = first + i
-      printer.picture(
-        backdrops,
-        @frame(backdrops, number),
-        @captions(flipbook.tracing_in(number)),
-        number,
-      )
+      frame = @frame(plan, number)
+      printer.picture(backdrops, frame, @captions(flipbook.tracing_in(number)), number)
     })
 
     for picture in batch { add(picture) }

@@ -7,11 +7,10 @@ type FrameNumber = Int where 0 <= it < frames
 // Most tests look at marks. This is what makes those count for the picture that's written.
 test "a still shows the frame's marks in order, with solid fills" (seed: Int, number: FrameNumber) {
   film = Film(seed)
+  frame = film.frame(watching.plan_of(film, number), number)
 
   // This has all the scenery, so that none can have been left out as out of view by mistake.
-  backdrops = film.backdrops(-2000, 6000)
-  frame = film.frame(backdrops, number)
-  cels = flipbook.flatten(backdrops, frame.cels, number)
+  cels = flipbook.flatten(film.backdrops(-2000, 6000), frame.cels, number)
   drawn = viewer.on_page(cels.flat_map(cel => cel.marks), frame.scroll)
     + viewer.on_page(film.captions(flipbook.tracing_in(number)), 0)
   wanted = drawn.filter(mark => reaches_page(mark))
@@ -217,7 +216,8 @@ fn extent(cel: Cel, scroll: Int) -> (Point, Point) {
 // So going back to the first frame looks just like climbing on, apart from how the crayon trembles.
 test "the frame that would follow the last one has everything where the first has it" (seed: Int) {
   film = Film(seed)
-  (first, next) = (film.frame([], 0), film.frame([], frames))
+  plan = watching.plan_of(film, 0)
+  (first, next) = (film.frame(plan, 0), film.frame(plan, frames))
   expect first.cels.map(cel => cel.layer) == next.cels.map(cel => cel.layer)
   for i, cel in first.cels {
     (was, now) = (extent(cel, first.scroll), extent(next.cels[i], next.scroll))
@@ -228,8 +228,9 @@ test "the frame that would follow the last one has everything where the first ha
 // Whatever swings or ripples has to be at the same point in its swing, and going the same way.
 test "the frames on either side of the join are the same a loop later, stroke for stroke" {
   film = each(watching.every_film())
+  plan = watching.plan_of(film, 0)
   for number in -8..8 {
-    (first, next) = (film.frame([], number), film.frame([], number + frames))
+    (first, next) = (film.frame(plan, number), film.frame(plan, number + frames))
     climb = point(0.0, F64(next.scroll - first.scroll))
     expect next.scroll - first.scroll == tower.storeys * tower.storey_pixels
     expect first.cels.map(cel => cel.layer) == next.cels.map(cel => cel.layer)
@@ -296,7 +297,7 @@ test "without curtains, what moves is only drawn differently while a curtain hid
     x = tower.project(route.sofa(number).corner(route.rota.resting(number))).x
     is_behind_curtain = hiding.curtain(route, rota.shift_of(number)) is some(panel)
       and panel.top_left.x < x < panel.bottom_right.x
-    if not is_behind_curtain { expect bare.frame([], number) == hung.frame([], number) }
+    if not is_behind_curtain { expect bare.scene(number) == hung.scene(number) }
   }
 }
 

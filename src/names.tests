@@ -2,16 +2,13 @@
 import ./crayon { Mark }
 import ./film { Film }
 import ./flipbook { Backdrop }
-import ./tower
-import ./watching { Face, Name, distance_to, film_of }
-import ./geometry { Point }
-import ./rota
+import ./watching { Face, Name, distance_to, film_of, plan_of }
 
 // The names in a frame, and everybody's face, in the order of their corners.
 data View { names: List<Name>, faces: List<Face>, is_covered: List<Bool> }
 
-fn view_of(film: Film, scenery: [Backdrop], number: Int) -> View {
-  cels = film.frame(scenery, number).cels
+fn view_of(film: Film, scenery: [Backdrop], plan: Plan, number: Int) -> View {
+  cels = film.frame(plan, number).cels
   words = cels.filter(cel => cel.layer == tower.words_layer).flat_map(cel => cel.marks)
 
   // A face that a pointer runs across is still in sight.
@@ -36,7 +33,7 @@ test "a hidden cousin's name doesn't point at the blanket, or at whoever is in f
     (7, 140, false, "PIP"),
   )
   film = film_of(seed, has_curtains)
-  view = view_of(film, watching.scenery_in(film, number), number)
+  view = view_of(film, watching.scenery_in(film, number), plan_of(film, number), number)
   name = view.name(text)
   expect view.is_covered[Int(name.cousin.corner)]
   expect name.pointer is none
@@ -68,7 +65,7 @@ test "a name doesn't point at the cousin above its own, or across their face" {
   (seed, number, has_curtains, text) =
     each((117, 138, true, "NELL"), (117, 138, true, "TOM"), (7, 140, false, "TOM"))
   film = film_of(seed, has_curtains)
-  view = view_of(film, watching.scenery_in(film, number), number)
+  view = view_of(film, watching.scenery_in(film, number), plan_of(film, number), number)
   name = view.name(text)
   own = Int(name.cousin.corner)
   pointer = name.pointer else panic("it has no pointer")
@@ -76,7 +73,7 @@ test "a name doesn't point at the cousin above its own, or across their face" {
   expect not view.crosses_a_face(own, pointer)
 }
 
-fn check_names(film: Film, view: View, number: Int) {
+fn check_pointers(film: Film, view: View, number: Int) {
   couch = film.party.route.sofa(number)
   corner = couch.corner(film.party.route.rota.resting(number))
   (top, floor) = (tower.project(corner), tower.project(tower.floor_under(corner, couch.bearing)))
@@ -89,20 +86,35 @@ fn check_names(film: Film, view: View, number: Int) {
       distance = (tip - view.faces[own].center).length()
       expect distance < 45.0 and distance < geometry.distance_to_line(tip, top, floor)
       expect view.is_nearest(own, tip) and not view.crosses_a_face(own, pointer)
-    } else {
-      expect view.is_nearest(own, name.center)
     }
   }
+}
+
+// The faces in sight whose names have no pointer, and are nearer to somebody else.
+fn View.lost_faces(self) -> List<Face> {
+  @names.filter_map(name => {
+    own = Int(name.cousin.corner)
+    is_lost = not @is_covered[own] and name.pointer is none and not @is_nearest(own, name.center)
+    if is_lost { @faces[own] } else { none }
+  })
+}
+
+// Whether a face touches another.
+fn View.is_in_a_crowd(self, face: Face) -> Bool {
+  @faces.any(
+    other => other != face and (other.center - face.center).length() < other.radius + face.radius
+  )
 }
 
 test "no name points at the wrong place, all through a film" {
   set_time_limit(120s)
   film = each(watching.every_film())
-  scenery = watching.opaque_scenery(film)
+  (scenery, plan) = (watching.opaque_scenery(film), plan_of(film))
   var in_sight = 0, pointers = 0
   for number in 0..rota.frames {
-    view = view_of(film, scenery, number)
-    check_names(film, view, number)
+    view = view_of(film, scenery, plan, number)
+    check_pointers(film, view, number)
+    expect view.lost_faces().is_empty()
     in_sight += view.names.count(name => not view.is_covered[Int(name.cousin.corner)])
     pointers += view.names.count(name => name.pointer is not none)
   }
@@ -115,16 +127,19 @@ type FrameNumber = Int where 0 <= it < rota.frames
 
 test "no name points at the wrong place, in any seed" (seed: Int, number: FrameNumber) {
   film = film_of(seed, has_curtains: each(true, false))
-  check_names(film, view_of(film, watching.scenery_in(film, number), number), number)
+  view = view_of(film, watching.scenery_in(film, number), plan_of(film, number), number)
+  check_pointers(film, view, number)
+  expect view.lost_faces().all(face => view.is_in_a_crowd(face))
 }
 
 // A name hops when it moves by more than a letter's height, apart from how its cousin moves.
 test "a name that hops stays put for the next three frames, even at the join" {
   set_time_limit(120s)
   film = each(watching.every_film())
+  plan = plan_of(film)
   var offsets = Map<(rota.Corner, Int), Point>(), last_hops = Map<rota.Corner, Int>()
   for number in 0..rota.frames + 4 {
-    view = view_of(film, [], number % rota.frames)
+    view = view_of(film, [], plan, number % rota.frames)
     for name in view.names {
       corner = name.cousin.corner
       offset = name.center - view.faces[Int(corner)].center
@@ -135,4 +150,32 @@ test "a name that hops stays put for the next three frames, even at the join" {
       last_hops[corner] = number
     }
   }
+}
+
+test "a face that's behind the sketched stairs is pointed at" {
+  set_time_limit(120s)
+  film = film_of(7)
+  (scenery, plan) = (film.all_backdrops(), plan_of(film, 0))
+  var behind_sketch = List<Name>()
+  for number in 0..rota.swap_beat {
+    marks = watching.picture(film, scenery, number)
+    view = view_of(film, scenery, plan, number)
+    for name in view.names {
+      face = view.faces[Int(name.cousin.corner)]
+      if view.is_covered[Int(name.cousin.corner)] { continue }
+      if marks[face.end..].any(mark => distance_to(mark, face.center) <= 0.0) {
+        behind_sketch.push(name)
+      }
+    }
+  }
+
+  expect behind_sketch.count(name => name.pointer is not none) > behind_sketch.size / 2
+}
+
+test "in a crowd that leaves no room, a name has no pointer" {
+  (seed, number, has_curtains) = each((18, 109, true), (605, 228, true), (716, 584, false))
+  film = film_of(seed, has_curtains)
+  view = view_of(film, watching.scenery_in(film, number), plan_of(film, number), number)
+  check_pointers(film, view, number)
+  expect view.lost_faces().all(face => view.is_in_a_crowd(face))
 }

@@ -5,6 +5,7 @@ import ./drape
 import ./family { Cousin }
 import ./figure
 import ./flipbook { Cel }
+import ./geometry { Point }
 import ./hiding
 import ./pose { Pose }
 import ./resting
@@ -126,6 +127,11 @@ pub fn Party.pose(self, cousin: Cousin, frame: Int) -> Pose {
   } else {
     resting.resting(@route, cousin, frame)
   }
+}
+
+// Where the middle of each cousin's head is on the paper.
+pub fn Party.heads(self, frame: Int) -> List<Point> {
+  @cousins.map(cousin => tower.project(@pose(cousin, frame).head(cousin.build)))
 }
 
 // `new_sheet` gives a clean sheet for each number.

@@ -6,6 +6,7 @@ import ./film { Film }
 import ./flipbook { Backdrop }
 import ./geometry { Point, point }
 import ./letters
+import ./names
 import ./rota
 import ./samples
 import ./tower
@@ -57,6 +58,12 @@ pub fn opaque_scenery(made: Film) -> List<Backdrop> {
 pub fn scenery_in(made: Film, number: Int) -> List<Backdrop> {
   scroll = made.scene(number).scroll
   made.backdrops(scroll, scroll)
+}
+
+// Where the names go in one frame, or else in all of them.
+pub fn plan_of(made: Film, number: Int? = none) -> names.Plan {
+  (from, to) = if number is some(only) { (only, only + 1) } else { (0, rota.frames) }
+  made.plan_names(made.all_backdrops(), from, to)
 }
 
 // The marks of a frame over some scenery, from back to front, but for the names.

@@ -1,4 +1,4 @@
-// The cousins' names, which follow them about, and what they say.
+// What the cousins say, and the bubbles that they say it in.
 import ./colors { Color }
 import ./crayon { Sheet }
 import ./family { Cousin }
@@ -8,7 +8,6 @@ import ./letters
 import ./party { Party }
 import ./rota { Beat, Corner }
 import ./route { Mishap, Route }
-import ./tower { project }
 
 table cry(mishap: Mishap) -> Str {
   :duck    => "DUCK!"
@@ -83,169 +82,91 @@ table bubble_side(speaker: Corner, is_changeover: Bool, mishap: Mishap) -> Point
   _            | _     | _                 => point(0.0, -1.0)
 }
 
-// A name or a speech bubble. `reach` is half its width and height, and `side` is the direction from
-// the head in which it starts out. A bubble's tail ends on that side, even if the bubble is moved.
-data Tag {
-  text: Text,
-  is_speech: Bool,
-  color: Color,
-  head: Point,
-  side: Point,
-  center: Point,
-  reach: Point,
+// The room that a name or a bubble takes. `reach` is half its width and height.
+pub data Tag { center: Point, reach: Point }
+
+// Half the width and height of some words.
+pub fn reach_of(text: Str) -> Point {
+  lines = text.lines()
+  widest =
+    lines.map(line => letters.width(line, letter_height)).max() else panic("a tag has no words")
+  point(widest, F64(lines.size) * line_height) / 2.0
 }
 
 // The radius of a tag's corners, and of the largest head with a little to spare.
 const rounding = 15.0
-const head_room = 36.0
+pub const head_room = 36.0
 
-// A bubble stays farther from its own speaker, which leaves room for its tail.
-fn Tag.crowds(self, head: Point) -> Bool {
-  beyond = ((head - @center).abs() - @reach + rounding).max(point(0.0, 0.0))
-  beyond.length() - rounding < head_room + if @is_speech and head == @head { 12.0 } else { 0.0 }
+// How far a point is from the tag's edge.
+pub fn Tag.distance_to(self, at: Point) -> F64 {
+  ((at - @center).abs() - @reach + rounding).max(point(0.0, 0.0)).length() - rounding
 }
 
-fn Tag.overlaps(self, other: Tag) -> Bool {
+pub fn Tag.overlaps(self, other: Tag) -> Bool {
   overlap = @reach + other.reach - (@center - other.center).abs()
   overlap.x > 0.0 and overlap.y > 0.0
 }
 
-// How far to move something at `offset` from another, so that they're `room` apart.
-fn shove(offset: Point, room: Point) -> Point {
-  scaled = offset / room
-  scaled.normalize_or_zero() * max(1.15 - scaled.length(), 0.0) * room
-}
+// How far a tag's center has to be from either side of the page.
+pub fn Tag.margin(self) -> F64 { @reach.x + 8.0 }
 
-// Nudges the names off the other tags, the cousins and the sofa, and keeps every tag on the page.
-fn spread_out(edit tags: [Tag], sofa: Point) {
-  for _ in 0..30 {
-    for i in 0..tags.size {
-      (center, reach) = (tags[i].center, tags[i].reach)
-      var push = shove(center - sofa, reach + 80.0)
-      for j, other in tags {
-        push += shove(center - other.head - point(0.0, 68.0), reach + point(40.0, 108.0))
-        if j != i {
-          push += shove(center - other.center, reach + other.reach + 5.0)
-        }
-      }
-
-      moved = if tags[i].is_speech { center } else { center + push * 0.4 }
-      tags[i].center =
-        point(moved.x.clamp(reach.x + 8.0, F64(flipbook.width) - reach.x - 8.0), moved.y)
-    }
+pub fn write(edit sheet: Sheet, text: Str, center: Point, color: Color) {
+  lines = text.lines()
+  for i, line in lines {
+    middle = center + point(0.0, (F64(i) - F64(lines.size - 1) / 2.0) * line_height)
+    letters.write(edit sheet, line, middle, letter_height, colors.mix(color, colors.black, 20))
   }
 }
 
-// In a crowd, or at the edge of the page, the nudges can cancel out. This raises each tag until
-// it's off the faces and the tags that went before it. Bubbles go first, so it's names that make
-// way.
-fn lift_clear(edit tags: [Tag]) {
-  var settled = List<Tag>()
-  heads = tags.map(tag => tag.head)
-  for is_speech in [true, false] {
-    for edit tag in tags {
-      if tag.is_speech != is_speech { continue }
-      while heads.any(head => tag.crowds(head)) or settled.any(other => tag.overlaps(other)) {
-        tag.center.y -= 4.0
-      }
+// `tip` is the end of its tail.
+pub data Bubble { speaker: Corner, text: Text, color: Color, tag: Tag, tip: Point }
 
-      settled.push(tag)
-    }
-  }
-}
-
-fn tags_in(party: Party, frame: Int) -> List<Tag> {
-  sofa = project(party.route.sofa(frame).at(0.0, 0.0, 0.35))
+// `heads` are everybody's, on the paper.
+pub fn bubbles_in(party: Party, heads: [Point], frame: Int) -> List<Bubble> {
   is_changeover = rota.beat_of(frame) >= rota.stop_beat
   mishap = party.route.mishap(rota.shift_of(frame))
-  var tags = List<Tag>()
-  for cousin in party.cousins {
-    head = project(party.pose(cousin, frame).head(cousin.build))
-    said = speech(party.route, cousin, frame)
-    text = said else cousin.name
-    lines = text.lines()
-    widest =
-      lines.map(line => letters.width(line, letter_height)).max() else panic("a tag has no words")
-    padding = if said is none { point(4.0, 0.0) } else { point(24.0, 17.0) }
-    reach = point(widest, F64(lines.size) * line_height) / 2.0 + padding
-    away = if said is none {
-      (head - sofa) / 110.0 + point(0.0, -0.9)
-    } else {
-      bubble_side(cousin.corner, is_changeover, mishap)
+  var bubbles = List<Bubble>()
+  for i, cousin in party.cousins {
+    text = speech(party.route, cousin, frame) else continue
+    side = bubble_side(cousin.corner, is_changeover, mishap).normalize_or_zero()
+    reach = reach_of(text) + point(24.0, 17.0)
+    var tag = Tag { center: heads[i] + side * (reach + 56.0), reach }
+    tag.center.x = tag.center.x.clamp(tag.margin(), F64(flipbook.width) - tag.margin())
+
+    // In a crowd, or at the edge of the page, a bubble rises until it's clear. It stays farther
+    // from its own speaker, which leaves room for its tail. That still ends on the side where it
+    // began.
+    while tag.distance_to(heads[i]) < head_room + 12.0
+        or heads.any(head => tag.distance_to(head) < head_room)
+        or bubbles.any(other => tag.overlaps(other.tag)) {
+      tag.center.y -= 4.0
     }
 
-    side = away.normalize_or_zero()
-    center = head + side * (reach + 56.0)
-    tags.push(Tag {
-      text,
-      is_speech: said is not none,
-      color: cousin.color,
-      head,
-      side,
-      center,
-      reach,
-    })
+    tip = heads[i] + side * 34.0
+    bubbles.push(Bubble { speaker: cousin.corner, text, color: cousin.color, tag, tip })
   }
 
-  spread_out(edit tags, sofa)
-  lift_clear(edit tags)
-  tags
+  bubbles
 }
 
-// A name has no pointer if it would cross one of the faces in `speakers`.
-fn Tag.draw(self, edit sheet: Sheet, speakers: [Point], is_in_sight: Bool = true) {
-  target = if @is_speech { @head + @side * 34.0 } else { @head }
-  way = (target - @center).normalize_or_zero()
-  edge = @center + (way / @reach).normalize_or_zero() * @reach
-  if @is_speech {
-    bubble = geometry.blunt(
-      geometry.rectangle(-1.0, -1.0, 1.0, 1.0).map(at => @center + at * @reach),
-      22.0,
-    )
-    sheet.cover(bubble, colors.paper)
-    sheet.outline(bubble, @color)
-    tail = [
-      edge - way * 6.0 + way.perpendicular() * 11.0,
-      target,
-      edge - way * 6.0 - way.perpendicular() * 11.0,
-    ]
-    sheet.cover(tail, colors.paper)
-    sheet.line(tail, @color, 3)
-  } else {
-    half = point(@reach.x - 14.0, 0.0)
-    sheet.line([@center - half, @center + half], colors.paper, 34, 78)
-    tip = target - way * 40.0
-    is_in_the_way = speakers.any(head => geometry.distance_to_line(head, edge, tip) < head_room)
-    if is_in_sight and (tip - edge).dot(way) > 8.0 and not is_in_the_way {
-      sheet.line([edge + way * 3.0, tip], colors.mix(@color, colors.black, 30), 3)
-    }
-  }
-
-  lines = @text.lines()
-  for i, line in lines {
-    middle = @center + point(0.0, (F64(i) - F64(lines.size - 1) / 2.0) * line_height)
-    letters.write(edit sheet, line, middle, letter_height, colors.mix(@color, colors.black, 20))
-  }
+fn Bubble.draw(self, edit sheet: Sheet) {
+  Tag { center, reach } = @tag
+  way = (@tip - center).normalize_or_zero()
+  edge = center + (way / reach).normalize_or_zero() * reach
+  bubble =
+    geometry.blunt(geometry.rectangle(-1.0, -1.0, 1.0, 1.0).map(at => center + at * reach), 22.0)
+  sheet.cover(bubble, colors.paper)
+  sheet.outline(bubble, @color)
+  tail = [
+    edge - way * 6.0 + way.perpendicular() * 11.0,
+    @tip,
+    edge - way * 6.0 - way.perpendicular() * 11.0,
+  ]
+  sheet.cover(tail, colors.paper)
+  sheet.line(tail, @color, 3)
+  write(edit sheet, @text, center, @color)
 }
 
 pub fn draw_bubbles(edit sheet: Sheet, party: Party, frame: Int) {
-  for tag in tags_in(party, frame) {
-    if tag.is_speech { tag.draw(edit sheet, []) }
-  }
-}
-
-// `is_covered` says whether anything is drawn over a cousin at a point.
-pub fn draw_names(
-  edit sheet: Sheet,
-  party: Party,
-  frame: Int,
-  is_covered: fn(Corner, Point) -> Bool,
-) {
-  tags = tags_in(party, frame)
-  speakers = tags.filter(tag => tag.is_speech).map(tag => tag.head)
-  for i, tag in tags {
-    if not tag.is_speech {
-      tag.draw(edit sheet, speakers, not is_covered(Corner.all[i], tag.head))
-    }
-  }
+  for bubble in bubbles_in(party, party.heads(frame), frame) { bubble.draw(edit sheet) }
 }

@@ -1,10 +1,14 @@
 import ./figure
 import ./film { Film }
 import ./hiding
+import ./names { Plan }
 import ./samples
 import ./scenery { draw_curtain }
 import ./sofa { Length }
-import ./watching { distance_to, every_film, film_of, find_bubbles, find_face, find_writing }
+import ./watching {
+  distance_to, every_film, film_of, find_bubbles, find_face, find_writing, plan_of,
+}
+import ./tower { project }
 
 test "each cousin says thanks aloud, and each mishap gets a shout" (seed: Int) {
   party = Film(seed).party
@@ -28,36 +32,44 @@ test "there's a crayon letter for every name and every thanks" (seed: Int) {
   }
 }
 
-fn check_tags(party: Party, frame: Int) {
+fn check_tags(party: Party, plan: Plan, frame: Int) {
   scroll = F64(tower.scroll_to(party.route.bearing(frame)))
   heads = party.cousins.map(cousin => project(party.pose(cousin, frame).head(cousin.build)))
-  tags = tags_in(party, frame)
+  var written = Sheet(0, frame)
+  plan.draw(edit written, party, frame)
+  var papers = watching.find_names(written.marks, party.cousins).map(name => name.paper)
+  var tags = plan.names_in(frame).map(name => Tag {
+    center: heads[Int(name.cousin)] + name.offset,
+    reach: names.name_reach(party.cousins[Int(name.cousin)].name),
+  })
+
+  for bubble in bubbles_in(party, heads, frame) {
+    // The first mark is the paper that the words are written on.
+    var sheet = Sheet(0, frame)
+    bubble.draw(edit sheet)
+    (paper, head) = (sheet.marks[0], heads[Int(bubble.speaker)])
+    tags.push(bubble.tag)
+    papers.push(paper)
+    expect sheet.marks.any(
+      mark => mark.ink.fill == colors.paper
+        and mark.points.any(at => (at - head).length() < 40.0 and distance_to(paper, at) > 6.0)
+    )
+  }
+
+  expect tags.size == 4
   for i, tag in tags {
     expect tag.reach.x < tag.center.x < F64(flipbook.width) - tag.reach.x
     expect 80.0 + tag.reach.y < tag.center.y + scroll < 1070.0 - tag.reach.y
-    for other in tags {
-      offset = (other.head - tag.center).abs()
-      expect offset.x > tag.reach.x or offset.y > tag.reach.y
-    }
-
-    // The first mark is the paper that the words are written on.
-    var sheet = Sheet(0, frame)
-    tag.draw(edit sheet, [])
-    paper = sheet.marks[0]
     for j, cousin in party.cousins {
-      expect distance_to(paper, heads[j]) > cousin.build.head * tower.pixels_per_metre
+      offset = (heads[j] - tag.center).abs()
+      expect offset.x > tag.reach.x or offset.y > tag.reach.y
+      expect distance_to(papers[i], heads[j]) > cousin.build.head * tower.pixels_per_metre
     }
 
     for other in tags[..i] {
       apart = (other.center - tag.center).abs() - (other.reach + tag.reach)
       expect max(apart.x, apart.y) >= 0.0
     }
-
-    if not tag.is_speech { continue }
-    expect sheet.marks.any(
-      mark => mark.ink.fill == colors.paper
-        and mark.points.any(at => (at - heads[i]).length() < 40.0 and distance_to(paper, at) > 6.0)
-    )
   }
 }
 
@@ -65,13 +77,16 @@ test "tags stay on the page and off the faces, and a bubble's tail points at its
   seed: Int,
   frame: u16,
 ) {
-  check_tags(Film(seed).party, Int(frame))
+  film = Film(seed)
+  check_tags(film.party, plan_of(film, Int(frame)), Int(frame))
 }
 
 // A tag lands on a face in few frames, so random ones seldom show it.
 test "tags stay off the faces all through a film" {
-  party = each(every_film()).party
-  for frame in 0..rota.frames { check_tags(party, frame) }
+  set_time_limit(120s)
+  film = each(every_film())
+  plan = plan_of(film)
+  for frame in 0..rota.frames { check_tags(film.party, plan, frame) }
 }
 
 test "each cousin is seen to thank the gap, in a bubble that points at them" {
@@ -98,9 +113,11 @@ test "each cousin is seen to thank the gap, in a bubble that points at them" {
 }
 
 test "each cousin's name, or else what they're saying, is written in the frame" {
+  set_time_limit(120s)
   film = each(every_film())
+  plan = plan_of(film)
   for frame in 0..rota.frames by 7 {
-    marks = film.frame([], frame).cels.flat_map(cel => cel.marks)
+    marks = film.frame(plan, frame).cels.flat_map(cel => cel.marks)
     for cousin in film.party.cousins {
       text = speech(film.party.route, cousin, frame) else cousin.name
       expect text.lines().all(line => find_writing(marks, line, letter_height) is not none)
@@ -116,19 +133,19 @@ test "a bubble that's squeezed against the edge of the page keeps off its speake
 
   var sheet = Sheet(seed, 0)
   draw_bubbles(edit sheet, party, frame)
-  draw_names(edit sheet, party, frame, (_, _) => false)
+  plan_of(Film(seed), frame).draw(edit sheet, party, frame)
   forehead = project(party.pose(speaker, frame).head(speaker.build)) - point(0.0, 22.0)
   expect not crayon.hides(sheet.marks, forehead)
 }
 
 // Checks that whoever has a bubble in a finished frame can be seen, and that its tail can't be
 // taken for anybody else's, the helper's least of all.
-fn check_speakers(film: Film, scenery: [flipbook.Backdrop], frame: Int) {
+fn check_speakers(film: Film, scenery: [flipbook.Backdrop], plan: Plan, frame: Int) {
   couch = film.party.route.sofa(frame)
   corner = couch.corner(film.party.route.rota.resting(frame))
   floor = tower.floor_under(corner, couch.bearing)
   for bubble in find_bubbles(film, frame) {
-    cels = flipbook.flatten(scenery, film.frame(scenery, frame).cels, frame)
+    cels = flipbook.flatten(scenery, film.frame(plan, frame).cels, frame)
     marks = cels.flat_map(cel => cel.marks)
     face = find_face(marks, bubble.speaker)
     expect face.is_in_sight(marks)
@@ -152,14 +169,14 @@ fn check_speakers(film: Film, scenery: [flipbook.Backdrop], frame: Int) {
 test "no words come from behind the blanket or the pillar" {
   (seed, frame) = each((0, 122), (0, 815), (26, 750))
   film = film_of(seed)
-  check_speakers(film, watching.scenery_in(film, frame), frame)
+  check_speakers(film, watching.scenery_in(film, frame), plan_of(film, frame), frame)
 }
 
 test "every bubble plainly comes from a cousin who's in sight, all through a film" {
   set_time_limit(120s)
   film = each(every_film())
-  scenery = watching.opaque_scenery(film)
-  for frame in 0..rota.frames { check_speakers(film, scenery, frame) }
+  (scenery, plan) = (watching.opaque_scenery(film), plan_of(film))
+  for frame in 0..rota.frames { check_speakers(film, scenery, plan, frame) }
 }
 
 test "every bubble plainly comes from a cousin who's in sight, in any seed" (seed: Int, nth: u8) {
@@ -170,7 +187,7 @@ test "every bubble plainly comes from a cousin who's in sight, in any seed" (see
       frame => film.party.cousins.any(cousin => speech(film.party.route, cousin, frame) is not none)
     )
   frame = spoken[Int(nth) % spoken.size]
-  check_speakers(film, watching.scenery_in(film, frame), frame)
+  check_speakers(film, watching.scenery_in(film, frame), plan_of(film, frame), frame)
 }
 
 fn drawing_of(party: Party, cousin: Cousin, frame: Int) -> List<crayon.Mark> {
@@ -267,7 +284,7 @@ test "a cousin who bows behind their neighbor is seen giving thanks" {
   (seed, frame, name) = each((7, 921, "PIP"), (13, 681, "KOFI"))
   film = film_of(seed)
   expect find_bubbles(film, frame).map(bubble => bubble.speaker.name) == [name]
-  check_speakers(film, watching.scenery_in(film, frame), frame)
+  check_speakers(film, watching.scenery_in(film, frame), plan_of(film, frame), frame)
 }
 
 test "the upper outer cousin's thanks don't point at the cousin above them" {
@@ -284,5 +301,5 @@ test "Tess still says thank you with the curtains down" {
   film = film_of(7, has_curtains: false)
   expect find_bubbles(film, 203).map(bubble => bubble.speaker.name) == ["TESS"]
   expect find_writing(watching.picture(film, [], 203), "THANK YOU", letter_height) is not none
-  check_speakers(film, watching.scenery_in(film, 203), 203)
+  check_speakers(film, watching.scenery_in(film, 203), plan_of(film, 203), 203)
 }
