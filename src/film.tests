@@ -19,6 +19,15 @@ test "a still shows the frame's marks in order, with solid fills" (seed: Int, nu
   for i, mark in seen { expect mark == wanted[i] }
 }
 
+test "seeds 7 and 11 don't spoil each other's colors in one web page" {
+  (first, second) = (Film(7).still(203), Film(11).still(281))
+  page: [Str; 2] = if each(true, false) { [first, second] } else { [second, first] }
+  for still in page {
+    (alone, shared) = (viewer.read_still(still), viewer.read_among(still, page))
+    for i, mark in alone { expect shared[i].ink == mark.ink }
+  }
+}
+
 fn reaches_page(mark: Mark) -> Bool {
   mark.points.any(at => at.y > 0.0) and mark.points.any(at => at.y < F64(flipbook.height))
 }

@@ -34,6 +34,10 @@ fn read_styles(sheet: Str) -> Map<Text, Ink> {
   inks
 }
 
+fn style_sheet(document: Str) -> Str {
+  (document.cut_text("<style>").1 else panic("there's no style")).cut_text("</style>").0
+}
+
 // Each stroke is a move, and then lines that are relative to the point before.
 fn read_path(path: Str, ink: Ink, scroll: Int) -> List<Mark> {
   strokes = path.trim_prefix("M").split_text("M")
@@ -77,8 +81,16 @@ fn is_grain(tag: Str) -> Bool {
 }
 
 // The marks from back to front, where they are on the page.
-pub fn read_still(document: Str) -> List<Mark> {
+pub fn read_still(document: Str) -> List<Mark> { read_among(document, [document]) }
+
+// The same for one of the documents in a web page, where every style applies to them all, and the
+// last one for a class wins.
+pub fn read_among(document: Str, page: [Str]) -> List<Mark> {
   var inks = Map<Text, Ink>(), marks = List<Mark>(), scroll = 0
+  for one in page {
+    for class, ink in read_styles(style_sheet(one)) { inks[class] = ink }
+  }
+
   for piece in document.split_text("<")[1..] {
     tag = piece.trim()
     if between(tag, `path class="`, `"/>`) is some(path) {
@@ -86,7 +98,7 @@ pub fn read_still(document: Str) -> List<Mark> {
       ink = inks.get(class) else panic("{class} has no style")
       marks.append(read_path(data else "", ink, scroll))
     } else if tag.strip_prefix("style>") is some(sheet) {
-      inks = read_styles(sheet)
+      if sheet != style_sheet(document) { panic("there's a second style sheet") }
     } else if between(tag, `g transform="translate(0 `, `)">`) is some(pixels) {
       scroll = pixels.to_int() else panic("{pixels} isn't a scroll")
     } else if tag == "/g>" {
