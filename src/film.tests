@@ -28,6 +28,16 @@ test "seeds 7 and 11 don't spoil each other's colors in one web page" {
   }
 }
 
+test "a still looks the same whichever other shares its web page" (
+  seeds: (Int, Int),
+  numbers: (FrameNumber, FrameNumber),
+) {
+  still = Film(seeds.0).still(numbers.0)
+  other = Film(each(seeds.0, seeds.1), has_curtains: false).still(numbers.1)
+  (alone, shared) = (viewer.read_still(still), viewer.read_among(still, [still, other]))
+  for i, mark in alone { expect shared[i].ink == mark.ink }
+}
+
 fn reaches_page(mark: Mark) -> Bool {
   mark.points.any(at => at.y > 0.0) and mark.points.any(at => at.y < F64(flipbook.height))
 }
