@@ -41,6 +41,7 @@
 12. No name points at another cousin or at the helper's place, and every cousin has a name or a bubble
     in every frame. While the middle of a face is covered, its name has no pointer. A pointer ends
     nearer its own cousin's face than the gap or any other face in sight, and crosses none of those.
+13. An SVG looks the same whichever others share its web page.
 
 ## Other rules that a viewer would notice
 - Each cousin has a corner and a gait of their own. The helper takes the corner of whoever is

@@ -17,6 +17,9 @@ A film is one animated SVG with no script, which loops every 96 seconds at 10 fr
 about 24 MB, so a browser takes a few seconds to open it. A viewer that can't animate shows its first
 frame.
 
+Stills and films can be pasted into one web page, and each looks as it does alone. But if the very
+same one is there twice, don't hide the first copy with `display: none`, or the second loses its grain.
+
 The seed is any 64-bit signed number, and is 1 if it's left out. Frames count from 0, and frame 960
 is frame 0 again. The exit code is 2 for a bad option, and 1 if the output can't be written. If
 whatever is reading standard output stops, so does the run, with 141.
@@ -151,7 +154,10 @@ These are tried on the finished frames of those routes, each with one seed's fam
 
 These are tried on samples:
 - A still's SVG has just the frame's marks, in order and with solid fills, and the animation shows the
-  same as the stills. The tests read the animation themselves, and don't play it in a browser.
+  same as the stills. The tests read the animation themselves, and don't time it in a browser.
+- A still has the same colors with another in its web page. No two of five stills and three films give
+  a class different styles, or share an id. In Chromium, two stills and a film each look just the same
+  with another SVG in the page, shown or hidden.
 - Three PPM pictures, 900 and 1800 wide, match Chromium's pictures of their SVG stills, if Chromium is
   there to ask. At five widths, somebody standing behind what hides the gap would change no pixel.
 - One whole film of pictures is made within 96 seconds and 500 MB, and stops with its reader. Eight of

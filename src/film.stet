@@ -211,19 +211,24 @@ pub fn Film.captions(self, tracing: Int) -> List<Mark> {
   sheet.marks
 }
 
+// What tells this film's SVGs from any other's in a web page.
+fn Film.name(self) -> Text {
+  "{@seed}-{if @party.route.has_curtains { "hung" } else { "bare" }}"
+}
+
 pub fn Film.still(self, number: Int) -> Text uses nothing {
   require 0 <= number < frames
 
   var backdrops = @all_backdrops()
   frame = @frame(@plan_names(backdrops, number, number + 1), number)
   backdrops.retain(backdrop => flipbook.is_in_view(backdrop.marks, frame.scroll, frame.scroll))
-  svg.still(backdrops, frame, @captions(flipbook.tracing_in(number)), number)
+  svg.still("{@name()}-{number}", backdrops, frame, @captions(flipbook.tracing_in(number)), number)
 }
 
 pub fn Film.animation(self) -> Text uses nothing {
   backdrops = @all_backdrops()
   plan = @plan_names(backdrops, 0, frames)
-  svg.animation(Flipbook {
+  svg.animation(@name(), Flipbook {
     frames: List.filled_by(frames, number => @frame(plan, number)),
     backdrops,
     captions: List.filled_by(flipbook.tracings, tracing => @captions(tracing)),

@@ -5,8 +5,16 @@ import ./flipbook { Backdrop, Flipbook, Frame, height, tracings, width }
 import ./geometry { nearest }
 import ./grain { Speck }
 
-// Each ink becomes a class, numbered in the order that they're first used.
-type Writer { body: Text = "", inks: Map<Ink, Int> = Map() }
+// In a web page, all the SVGs share their classes and ids. So each ink becomes a class that's spelled
+// from the ink alone, and each id ends with `name`, which no different document may have.
+type Writer { name: Text, body: Text = "", inks: Map<Ink, Text> = Map() }
+
+// A film has a quarter of a million of these, so they're short. They have no capitals, since some
+// pages ignore the case of a class.
+fn class_of(ink: Ink) -> Text {
+  if ink.fill is some(fill) { return "f{fill.to_radix(36, 5)}" }
+  "s{((ink.width * 101 + ink.opacity) * 0x1000000 + ink.color).to_radix(36)}"
+}
 
 fn add_pair(edit text: Text, x: Int, y: Int) {
   text.add_int(x)
@@ -32,8 +40,8 @@ fn Writer.add_marks(edit self, marks: [Mark]) {
   for i, mark in marks {
     if i == 0 or mark.ink != marks[i - 1].ink or mark.ink.fill is not none {
       if i > 0 { @body.add("\"/>") }
-      class = @inks.get_or_insert(mark.ink, @inks.size)
-      @body.add("<path class=\"c{class}\" d=\"")
+      class = @inks.get_or_insert_by(mark.ink, () => class_of(mark.ink))
+      @body.add("<path class=\"{class}\" d=\"")
     }
 
     @body.add(path_data(mark))
@@ -49,7 +57,7 @@ fn style(ink: Ink) -> Text {
   "stroke:{css(ink.color)};stroke-width:{ink.width};stroke-opacity:{F64(ink.opacity) / 100.0}"
 }
 
-fn paper_grain() -> Text {
+fn paper_grain(name: Str) -> Text {
   var paths = ""
   for sprinkling in grain.sprinklings() {
     var specks = ""
@@ -62,7 +70,7 @@ fn paper_grain() -> Text {
   }
 
   """
-    <pattern id="grain" width="{grain.tile}" height="{grain.tile}" patternUnits="userSpaceOnUse">
+    <pattern id="grain-{name}" width="{grain.tile}" height="{grain.tile}" patternUnits="userSpaceOnUse">
     <g stroke="{css(colors.paper)}">{paths}</g></pattern>
     """
 }
@@ -70,21 +78,21 @@ fn paper_grain() -> Text {
 fn Writer.add_captions(edit self, marks: [Mark], tracing: Int) {
   @add_marks(marks)
   shift = grain.shift(tracing)
-  @body.add("<path fill=\"url(#grain)\" transform=\"translate(-{shift} -{shift})\" ")
+  @body.add("<path fill=\"url(#grain-{@name})\" transform=\"translate(-{shift} -{shift})\" ")
   @body.add("d=\"M{shift} {shift}h{width}v{height}h-{width}z\"/>")
 }
 
 fn Writer.document(self) -> Text {
   var styles = ""
-  for ink, class in @inks { styles.add(".c{class}\{{style(ink)}}") }
+  for ink, class in @inks { styles.add(".{class}\{{style(ink)}}") }
 
   """
     <svg xmlns="http://www.w3.org/2000/svg" viewBox="0 0 {width} {height}" fill="none" stroke-linecap="round" stroke-linejoin="round">
     <title>Who Has the Other Corner</title>
     <style>{styles}</style>
-    {paper_grain()}
-    <clipPath id="page"><rect width="{width}" height="{height}"/></clipPath>
-    <g clip-path="url(#page)">
+    {paper_grain(@name)}
+    <clipPath id="page-{@name}"><rect width="{width}" height="{height}"/></clipPath>
+    <g clip-path="url(#page-{@name})">
     <rect width="{width}" height="{height}" fill="{css(colors.paper)}"/>
     {@body}
     </g></svg>
@@ -92,8 +100,8 @@ fn Writer.document(self) -> Text {
     """
 }
 
-pub fn still(backdrops: [Backdrop], frame: Frame, captions: [Mark], number: Int) -> Text {
-  var writer = Writer {}
+pub fn still(name: Str, backdrops: [Backdrop], frame: Frame, captions: [Mark], number: Int) -> Text {
+  var writer = Writer { name }
   writer.body.add("<g transform=\"translate(0 {frame.scroll})\">")
   for cel in flipbook.flatten(backdrops, frame.cels, number) { writer.add_marks(cel.marks) }
   writer.body.add("</g>")
@@ -157,14 +165,14 @@ fn Writer.add_layer(edit self, book: Flipbook, layer: Int) {
   }
 }
 
-pub fn animation(book: Flipbook) -> Text {
+pub fn animation(name: Str, book: Flipbook) -> Text {
   require not book.frames.is_empty()
   require book.frames.size % (tracings * flipbook.frames_per_tracing) == 0
 
   frames = book.frames.size
   scrolls = book.frames.map(frame => "0 {frame.scroll}").join(";")
   times = List.filled_by(frames, frame => key_time(frame, frames)).join(";")
-  var writer = Writer {}
+  var writer = Writer { name }
   writer.body.add("<g transform=\"translate(0 {book.frames[0].scroll})\">")
   writer.body.add("<animateTransform attributeName=\"transform\" type=\"translate\" ")
   writer.body.add("values=\"{scrolls}\" keyTimes=\"{times}\" {repeating(frames)}/>\n")

@@ -80,6 +80,12 @@ fn is_grain(tag: Str) -> Bool {
     or ["1", "1.4", "2"].any(size => tag.starts_with("path stroke-width=\"{size}\" stroke-opacity"))
 }
 
+// Each id ends with the document's own name.
+fn without_names(document: Str) -> Text {
+  name = (document.cut_text(`id="grain`).1 else panic("there's no grain")).cut('"').0
+  document.replace("grain{name}", "grain").replace("page{name}", "page")
+}
+
 // The marks from back to front, where they are on the page.
 pub fn read_still(document: Str) -> List<Mark> { read_among(document, [document]) }
 
@@ -91,7 +97,8 @@ pub fn read_among(document: Str, page: [Str]) -> List<Mark> {
     for class, ink in read_styles(style_sheet(one)) { inks[class] = ink }
   }
 
-  for piece in document.split_text("<")[1..] {
+  plain = without_names(document)
+  for piece in plain.split_text("<")[1..] {
     tag = piece.trim()
     if between(tag, `path class="`, `"/>`) is some(path) {
       (class, data) = path.cut_text(`" d="`)

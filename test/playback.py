@@ -67,7 +67,7 @@ def check_is_plain(element):
         what = {"attributeName": "display"} if tag == "animate" else slide
         assert rest == {**what, "calcMode": "discrete", "repeatCount": "indefinite"}, rest
     elif tag == "path":
-        assert attributes == {"class", "d"} or element.get("fill") == "url(#grain)", attributes
+        assert attributes == {"class", "d"} or element.get("fill").startswith("url(#grain-"), attributes
     else:
         assert tag == "rect", tag
     for child in element:
