@@ -161,7 +161,7 @@ These are tried on samples:
 - Three PPM pictures, 900 and 1800 wide, match Chromium's pictures of their SVG stills, if Chromium is
   there to ask. At five widths, somebody standing behind what hides the gap would change no pixel.
 - One whole film of pictures is made within 96 seconds and 500 MB, and stops with its reader. Eight of
-  its pictures are compared with `--frame`'s.
+  its pictures are compared with `--frame`'s, and so are four of a whole film with `--no-curtains`.
 - Every piece of scenery trembles, and so do the title and the names.
 - The blanket's tail has an outline with hollows and creases of uneven lengths. It sways, and its
   crumples lie on the stairs.
