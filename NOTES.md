@@ -1,10 +1,7 @@
 # Notes
 
 ## Open questions
-- With `--no-curtains`, is it right that the blanket stays down in the two pauses that had a curtain?
-  The ticket wants what was behind the curtains to show, but there that's the helper's place, and
-  rule 1 outranks it. So for those few seconds the tail hangs over the gap, as it does on the way up,
-  and may hide a cousin behind it.
+None.
 
 ## What must always hold
 1. The helper is never seen, in any format or at any width, with the curtains or without. In every
@@ -18,7 +15,8 @@
    anything on them.
 5. Whoever is carrying has both hands on the sofa and a foot on a tread, and a planted foot doesn't
    slide.
-6. Nobody can see or hear where the loop joins. What's ringing at the end carries on at the start.
+6. Nobody can see or hear where the loop joins. What's ringing at the end carries on at the start. A
+   browser with no GPU may hesitate there, which doesn't count.
 7. A seed always makes the same film and sound, and another seed makes another. No two of a thousand
    seeds in a row share a house, a family or a sofa. There are 1,296 sofas, which is enough, so seeds
    that far apart have the same one.
@@ -27,7 +25,7 @@
    sofa and the stairs, and no leg goes through a step. These don't count as going through
    something:
    - Upholstery is soft, so bodies, arms and legs may press into it.
-   - The blanket gives way to whatever touches it.
+   - The blanket gives way to whatever touches it, and its hem may hang over the edge of the stairs.
    - Curtains hang between the viewer and the stairs, so nothing collides with them.
    - A ducking cousin's bottom may brush the step behind by 7 cm, and a cousin's drawing may stray
      about 10 cm over the wall. That's only crayon going over the lines.
@@ -50,7 +48,8 @@
   clutter or marbles), and the cousins change places at the front.
 - On each storey they pause with the helper's corner behind the pillar or a curtain, and the rider
   lifts the blanket right off. Where that curtain has been taken down, they still pause, but the
-  blanket stays over the corner and the rider carries on with their pastime.
+  blanket stays over the corner and the rider carries on with their pastime, even where that hides
+  a face that isn't speaking.
 - `--no-curtains` leaves out the curtains, with their rails and rings. Nothing is hung or built in
   their place, and nothing on the walls moves.
 - Each mishap gets one shout, for a second or more. The question is asked once, in the last storey's

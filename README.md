@@ -15,7 +15,7 @@ Build it with `stet build`, and then:
 
 A film is one animated SVG with no script, which loops every 96 seconds at 10 frames a second. It's
 about 24 MB, so a browser takes a few seconds to open it. A viewer that can't animate shows its first
-frame.
+frame. A browser with no GPU may hesitate where the loop joins, by about a tenth of a second.
 
 Stills and films can be pasted into one web page, and each looks as it does alone. But if the very
 same one is there twice, don't hide the first copy with `display: none`, or the second loses its grain.
@@ -23,6 +23,9 @@ same one is there twice, don't hide the first copy with `display: none`, or the 
 The seed is any 64-bit signed number, and is 1 if it's left out. Frames count from 0, and frame 960
 is frame 0 again. The exit code is 2 for a bad option, and 1 if the output can't be written. If
 whatever is reading standard output stops, so does the run, with 141.
+
+Stopping a save with Ctrl-C leaves a hidden file beside it, such as `.sofa.ppm.….saving~`, which for a
+film of pictures can be gigabytes. The next save to that name removes it.
 
 ## The names
 Each cousin's name follows them about, and points at their face. While the middle of the face is
@@ -40,10 +43,10 @@ behind them:
     tmp/main --seed 7 --no-curtains --out bare.svg
 
 It works for the film and for `--frame`, as SVG or PPM. It's the same house, family and sofa, going up
-the same way with the same words. It's accepted with WAV too, and makes no difference to the sound.
+the same way with the same words, though names may be in other places. It's accepted with WAV too, and makes no difference to the sound.
 
 The helper still isn't seen. In the two pauses where a curtain hid the other corner, the rider leaves
-the blanket hanging over it, instead of lifting it for a shake.
+the blanket hanging over it, instead of lifting it for a shake. That may hide a face that isn't speaking.
 
 ## Making a video
 Save the sound, and then pipe the pictures into an encoder, such as ffmpeg:
@@ -132,7 +135,7 @@ These are tried on the finished frames of those routes, each with one seed's fam
   under it, and neither that corner nor the stairs behind show through.
 - Every frame has the sofa and just four people, with hands drawn on three corners, and each planted
   foot on a tread that's colored in. Each face is in sight for at least 60% of its carrying, and 40%
-  of its ride and its thanks.
+  of its ride and its thanks. In other films a face may be seen a little less.
 - In every frame with a bubble, nothing is drawn over its speaker's eyes or mouth, not even a hair,
   unless it's as faint as the sketched stairs. Its tail keeps off the other faces, and ends nearer
   the speaker's than any other, or the helper's place. Frames of random seeds are tried too.
@@ -185,7 +188,8 @@ NOTES.md allows all of these, and no test holds them to the figures.
 - Hair, skirts and what the rider holds are only drawn, and aren't kept out of things. The drawing of
   a cousin can stray about 10 cm over the wall.
 - The blanket isn't kept out of the sofa, the stairs or the cousins. Whoever bows to it may have
-  their head in its folds, and a wide stride may catch the edge of its crumples.
+  their head in its folds, and a wide stride may catch the edge of its crumples. Its hem may hang over
+  the edge of the stairs.
 - The curtains are drawn in front of everyone, and nothing is measured against them, not even the
   sofa.
 
