@@ -43,7 +43,8 @@ behind them:
     tmp/main --seed 7 --no-curtains --out bare.svg
 
 It works for the film and for `--frame`, as SVG or PPM. It's the same house, family and sofa, going up
-the same way with the same words, though names may be in other places. It's accepted with WAV too, and makes no difference to the sound.
+the same way with the same words, though names may be in other places. It's accepted with WAV too,
+and makes no difference to the sound.
 
 The helper still isn't seen. In the two pauses where a curtain hid the other corner, the rider leaves
 the blanket hanging over it, instead of lifting it for a shake. That may hide a face that isn't speaking.

@@ -5,8 +5,8 @@ import ./flipbook { Backdrop, Flipbook, Frame, height, tracings, width }
 import ./geometry { nearest }
 import ./grain { Speck }
 
-// In a web page, all the SVGs share their classes and ids. So each ink becomes a class that's spelled
-// from the ink alone, and each id ends with `name`, which no different document may have.
+// In a web page, all the SVGs share their classes and ids. So each ink becomes a class that's
+// spelled from the ink alone, and each id ends with `name`, which no different document may have.
 type Writer { name: Text, body: Text = "", inks: Map<Ink, Text> = Map() }
 
 // A film has a quarter of a million of these, so they're short. They have no capitals, since some
@@ -100,7 +100,13 @@ fn Writer.document(self) -> Text {
     """
 }
 
-pub fn still(name: Str, backdrops: [Backdrop], frame: Frame, captions: [Mark], number: Int) -> Text {
+pub fn still(
+  name: Str,
+  backdrops: [Backdrop],
+  frame: Frame,
+  captions: [Mark],
+  number: Int,
+) -> Text {
   var writer = Writer { name }
   writer.body.add("<g transform=\"translate(0 {frame.scroll})\">")
   for cel in flipbook.flatten(backdrops, frame.cels, number) { writer.add_marks(cel.marks) }
