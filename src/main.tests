@@ -26,6 +26,18 @@ test "frames go on for ever, by repeating the loop" with scenarios {
   })
 }
 
+test "a still is saved as SVG, at the ends of the ranges and under any name" with scenarios {
+  (options, name, seed, frame) = each(
+    ("-s -9223372036854775808 -f 9223372036854775807 -o", "least.svg", Int.min_value(), 127),
+    ("--frame 960 --out", "one.txt", 1, 0),
+    ("--frame 0 --format svg --out", "still.wav", 1, 0),
+  )
+  with_tool(() => {
+    expect run_command("{options} {name}") == CommandResult {}
+    expect read_file(name) == Film(seed).still(frame)
+  })
+}
+
 test "a bad option exits with 2, and prints no picture" with scenarios {
   with_tool(() => {
     refused =
@@ -34,11 +46,13 @@ test "a bad option exits with 2, and prints no picture" with scenarios {
   })
 }
 
-test "a file that can't be saved exits with 1" with scenarios {
+test "a file that can't be saved exits with 1, and is named" with scenarios {
+  (options, name) =
+    each(("--frame 0 ", "attic/sofa.svg"), ("", "attic/sofa.ppm"), ("", "attic/sofa.wav"))
   with_tool(() => {
-    expect run_command(
-      each("--frame 0 --out attic/sofa.svg", "--out attic/sofa.ppm", "--out attic/sofa.wav")
-    ).exit_code == 1
+    failed = run_command("{options}--out {name}")
+    expect failed.exit_code == 1 and failed.stdout == "" and failed.stderr.contains(name)
+    expect read_file_bytes(name) is none
   })
 }
 
@@ -47,6 +61,7 @@ test "a picture has the size that was asked for" with scenarios {
   (options, width, height) = each(
     ("--seed 7 --frame 203 --format ppm", 900, 1160),
     ("--seed 11 --frame 281 --width 400", 400, 516),
+    ("--seed 18 --frame 109 --width 180", 180, 232),
     ("--seed 0 --frame 1082 --format ppm --width 1800", 1800, 2320),
   )
   with_tool(() => {
@@ -76,6 +91,7 @@ test "--format outranks the file's name" with scenarios {
 test "a refusal exits with 2, names the option and writes nothing" with scenarios {
   (options, named) = each(
     ("--format gif", "format"),
+    ("--frame -1", "frame"),
     ("--frame 0 --format ppm --width 451", "width"),
     ("--frame 0 --format ppm --width 178", "width"),
     ("--frame 0 --format ppm --width 1802", "width"),
@@ -161,8 +177,21 @@ test "--no-curtains doesn't make a width right for SVG" with scenarios {
   })
 }
 
-test "--help describes --no-curtains" with scenarios {
+test "--help describes every option" with scenarios {
+  help = """
+    usage: other-corner [options]
+    Draws four cousins carrying a sofa upstairs forever, as an animated SVG, or as pictures and
+    sound.
+      -s, --seed N    choose the house, the family and the sofa (1 by default)
+      -f, --frame N   draw just this frame, counting from 0 (at least 0)
+      --format NAME   what to make, if not by the ending of --out, or else svg (one of svg, ppm, wav)
+      --width N       make PPM pictures this many pixels wide, instead of 900
+      --no-curtains   leave out the curtains, with their rails and rings
+      -o, --out FILE  save to this file instead of printing
+      -h, --help
+
+    """
   with_tool(() => {
-    expect run_command("--help").stdout.contains("--no-curtains   leave out the curtains")
+    expect run_command("--help") == CommandResult { stdout: help }
   })
 }
