@@ -10,6 +10,7 @@ import ./house { pick }
 import ./letters
 import ./party { Party }
 import ./scenery
+import ./sheets
 import ./tower { project }
 
 type Dent = round | three_toed | cloven | long
@@ -100,10 +101,10 @@ fn Evidence.draw_dent(self, edit sheet: Sheet, at: Point, opacity: colors.Percen
 }
 
 // The carpet gives under the cousins' feet, and under the helper's, where it's slow to spring back.
-pub fn Evidence.dents(self, party: Party, frame: Int, new_sheet: fn(Int) -> Sheet) -> List<Cel> {
+pub fn Evidence.dents(self, party: Party, seed: Int, frame: Int) -> List<Cel> {
   var cels = List<Cel>()
   for age, at in footprints(party, frame) {
-    var sheet = new_sheet(age)
+    var sheet = sheets.for_frame(seed, frame, :dent(age))
     @draw_dent(edit sheet, project(at), 68 - age * 6)
     cels.push(Cel { layer: tower.layer_over([at]), marks: sheet.marks })
   }
@@ -111,7 +112,7 @@ pub fn Evidence.dents(self, party: Party, frame: Int, new_sheet: fn(Int) -> Shee
   for cousin in party.cousins {
     for foot in party.pose(cousin, frame).feet {
       if not foot.is_planted { continue }
-      var sheet = new_sheet(cels.size)
+      var sheet = sheets.for_frame(seed, frame, :dent(cels.size))
       sheet.line([-12.0, 12.0].map(x => project(foot.at) + point(x, 0.0)), colors.black, 10, 26)
       cels.push(Cel { layer: tower.layer_over([foot.at]), marks: sheet.marks })
     }

@@ -19,6 +19,7 @@ import ./ppm
 import ./rota { frames }
 import ./route
 import ./scenery
+import ./sheets { Piece }
 import ./sofa
 import ./soundtrack
 import ./svg
@@ -52,10 +53,6 @@ pub fn Film.new(seed: Int, has_curtains: Bool = true) -> Film uses nothing {
   }
 }
 
-// A clean sheet for one part of a drawing, which trembles in its own way. Frames are the drawings
-// from 0 up, and the scenery and the captions have the numbers below.
-fn Film.sheet(self, drawing: Int, part: Int) -> Sheet { Sheet(@seed, drawing * 100 + part) }
-
 // The first frame in which a tread is colored in, or none if it never is. The near flight would
 // hide the cousins while they're behind it, so it's only a sketch until they're about to step on
 // it.
@@ -68,9 +65,6 @@ fn Film.colored_from(self, tread: Int) -> Int? {
 
   none
 }
-
-// A piece of a storey's scenery. Treads are counted from the bottom of their storey.
-type Piece = wall | hangings | pillar | curtain | obstacle | sketch(Int) | tread(Int)
 
 fn Film.obstacle(self, storey: Int) -> Obstacle { Obstacle(@party.route.mishap(storey), storey) }
 
@@ -112,13 +106,13 @@ fn Film.storey(self, storey: Int, tracing: Int) -> List<Backdrop> {
 
   twin = storey.floor_mod(tower.storeys)
   var backdrops = List<Backdrop>()
-  for i, piece in pieces {
+  for piece in pieces {
     first_frame = match piece {
       :tread(tread) => @colored_from(storey * tower.treads_per_storey + tread) else continue
       else => 0
     }
 
-    var sheet = @sheet(-1 - twin * flipbook.tracings - tracing, i)
+    var sheet = sheets.for_scenery(@seed, twin, tracing, piece)
     @draw_piece(edit sheet, piece, twin)
     var marks = sheet.marks
     for edit mark in marks {
@@ -148,14 +142,14 @@ pub fn Film.all_backdrops(self) -> List<Backdrop> {
 
 // All that moves in a frame, but for the names.
 pub fn Film.scene(self, number: Int) -> Frame {
-  drawing = number.floor_mod(frames)
-  var cats = @sheet(drawing, 0), bubbles = @sheet(drawing, 1)
+  var cats = sheets.for_frame(@seed, number, :cats)
+  var bubbles = sheets.for_frame(@seed, number, :bubbles)
   @evidence.draw_cats(edit cats, @party, number)
   words.draw_bubbles(edit bubbles, @party, number)
 
   var cels: List<Cel> = [Cel { layer: tower.wall_layer, marks: cats.marks }]
-  cels.append(@evidence.dents(@party, number, part => @sheet(drawing, 10 + part)))
-  cels.append(@party.cels(number, part => @sheet(drawing, 50 + part)))
+  cels.append(@evidence.dents(@party, @seed, number))
+  cels.append(@party.cels(@seed, number))
   cels.push(Cel { layer: tower.words_layer, marks: bubbles.marks })
   cels.retain(cel => not cel.marks.is_empty())
   Frame { scroll: tower.scroll_to(@party.route.bearing(number)), cels }
@@ -196,14 +190,14 @@ pub fn Film.plan_names(self, backdrops: [Backdrop], from: Int, to: Int) -> names
 }
 
 pub fn Film.frame(self, plan: names.Plan, number: Int) -> Frame {
-  var frame = @scene(number), sheet = @sheet(number.floor_mod(frames), 2)
+  var frame = @scene(number), sheet = sheets.for_frame(@seed, number, :names)
   plan.draw(edit sheet, @party, number)
   frame.cels.insert(0, Cel { layer: tower.words_layer, marks: sheet.marks })
   frame
 }
 
 pub fn Film.captions(self, tracing: Int) -> List<Mark> {
-  var sheet = @sheet(-100, tracing)
+  var sheet = sheets.for_captions(@seed, tracing)
   sheet.cover(rectangle(-9.0, -9.0, 909.0, 78.0), colors.paper)
   letters.write(edit sheet, "WHO HAS THE OTHER CORNER", point(450.0, 40.0), 38.0, colors.red, 6)
   sheet.cover(rectangle(-9.0, 1082.0, 909.0, 1169.0), colors.paper)

@@ -11,6 +11,7 @@ import ./pose { Pose }
 import ./resting
 import ./rota { Corner }
 import ./route { Route }
+import ./sheets
 import ./sofa { Sofa, faces_viewer }
 import ./tower { layer_over }
 import ./upholstery { Upholstery }
@@ -26,7 +27,8 @@ fn stands_in_front(couch: Sofa, corner: Corner) -> Bool {
   couch.along.y * corner.along + couch.out.y * max(corner.out, 0.0) > 0.0
 }
 
-fn standing(take sheet: Sheet, couch: Sofa, cousin: Cousin, body: Pose, frame: Int) -> Neighbor {
+fn standing(seed: Int, couch: Sofa, cousin: Cousin, body: Pose, frame: Int) -> Neighbor {
+  var sheet = sheets.for_frame(seed, frame, :cousin(cousin.corner))
   figure.draw(edit sheet, cousin, body, couch, frame)
   Neighbor {
     cel: Cel {
@@ -60,13 +62,14 @@ fn in_order(take couch: Cel, take neighbors: List<Neighbor>) -> List<Cel> {
 // The tail of the blanket at a corner, and what has spilled from it behind the corner's tread.
 fn Party.tail(
   self,
-  take sheet: Sheet,
-  take spill: Sheet,
+  seed: Int,
   couch: Sofa,
   corner: Corner,
   spread: F64,
   frame: Int,
 ) -> (Neighbor, Cel) {
+  var sheet = sheets.for_frame(seed, frame, :tail(corner))
+  var spill = sheets.for_frame(seed, frame, :spill(corner))
   drape.draw(edit sheet, edit spill, @blanket, couch, corner, spread, frame)
 
   // Higher treads may hide the hem, as they really would.
@@ -134,25 +137,23 @@ pub fn Party.heads(self, frame: Int) -> List<Point> {
   @cousins.map(cousin => tower.project(@pose(cousin, frame).head(cousin.build)))
 }
 
-// `new_sheet` gives a clean sheet for each number.
-pub fn Party.cels(self, frame: Int, new_sheet: fn(Int) -> Sheet) -> List<Cel> {
+pub fn Party.cels(self, seed: Int, frame: Int) -> List<Cel> {
   couch = @route.sofa(frame)
   rider = @cousins[Int(@route.rota.resting(frame))]
   spreads = Corner.all.map(corner => F64(hiding.blanket_spread(@route, corner, frame)) / 100.0)
   var neighbors = List<Neighbor>(), spills = List<Cel>()
   for i, cousin in @cousins {
     if spreads[i] > 0.0 {
-      (hanging, spill) =
-        @tail(new_sheet(5 + i), new_sheet(9 + i), couch, cousin.corner, spreads[i], frame)
+      (hanging, spill) = @tail(seed, couch, cousin.corner, spreads[i], frame)
       neighbors.push(hanging)
       spills.push(spill)
     }
 
     if cousin.corner == rider.corner and resting.is_aboard(frame) { continue }
-    neighbors.push(standing(new_sheet(1 + i), couch, cousin, @pose(cousin, frame), frame))
+    neighbors.push(standing(seed, couch, cousin, @pose(cousin, frame), frame))
   }
 
-  var sheet = new_sheet(0)
+  var sheet = sheets.for_frame(seed, frame, :sofa)
   @draw_sofa(edit sheet, frame, rider, @pose(rider, frame), spreads)
   spills + in_order(Cel { layer: layer_over([couch.origin]), marks: sheet.marks }, neighbors)
 }
