@@ -6,8 +6,7 @@ import ./geometry { Point, heading, oval, point, whole }
 // How a mark is made. One that has a fill is closed, and hides whatever was drawn under it.
 pub data Ink { color: Color, width: Int, opacity: Percent, fill: Color? = none }
 
-// A label doesn't show. It's for finding the mark again, once the picture has been put together.
-pub data Mark { ink: Ink, points: List<Point>, label: Int? = none }
+pub data Mark { ink: Ink, points: List<Point> }
 
 // How hard the crayon is pressed when coloring in. Sizes are in pixels.
 pub table Pressure | width: Int | spacing: F64 | opacity: Percent | smudge: Percent | stray: F64 {
@@ -59,8 +58,6 @@ pub fn Sheet.line(edit self, path: [Point], color: Color, width: Int = 4, opacit
   points = @trace(path)
   @marks.push(Mark { ink: Ink { color, width, opacity }, points })
 }
-
-pub fn Sheet.label_last_mark(edit self, label: Int) { @marks[@marks.size - 1].label = label }
 
 // Goes round a shape, and a little past where it began.
 pub fn Sheet.outline(

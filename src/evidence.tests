@@ -1,5 +1,6 @@
 import ./crayon { Mark }
 import ./film { Film }
+import ./scene { Scene }
 import ./rota
 import ./samples
 import ./watching { every_film, find_writing, is_in_sight, middle }
@@ -43,8 +44,9 @@ test "in every frame that it's in, the cat stares at the helper's corner" {
   film = each(every_film())
   var frames_with_cat = 0, frames_with_dots = 0
   for frame in 0..rota.frames {
-    marks =
-      film.scene(frame).cels.filter(cel => cel.layer == tower.wall_layer).flat_map(cel => cel.marks)
+    marks = Scene(film, frame).cels
+      .filter(cel => cel.layer == tower.wall_layer)
+      .flat_map(cel => cel.marks)
     target = project(helpers_corner(film, frame))
     var eyes = List<Point>()
     for i, white in marks {

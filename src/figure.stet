@@ -5,6 +5,7 @@ import ./family { Cousin }
 import ./geometry { Point, arc, heading, oval, point, up }
 import ./letters
 import ./pose { Limb, Mood, Pose }
+import ./rota { Corner }
 import ./sofa { Sofa }
 import ./tower { pixels_per_metre, project }
 
@@ -190,8 +191,11 @@ fn draw_face(edit sheet: Sheet, face: Canvas, mood: Mood, has_glasses: Bool) {
   }
 }
 
-// The last mark is labeled with the cousin's corner.
-pub fn draw(edit sheet: Sheet, cousin: Cousin, pose: Pose, couch: Sofa, frame: Int) {
+// Where a cousin's face was drawn. `head` is the middle of their head, and the sheet's marks from
+// `end` on were made after it.
+pub data Face { cousin: Corner, head: Point, end: Int }
+
+pub fn draw(edit sheet: Sheet, cousin: Cousin, pose: Pose, couch: Sofa, frame: Int) -> Face {
   build = cousin.build
   (neck, hips) = (project(pose.neck(build)), project(pose.hips))
   down = (hips - neck).normalize() else point(0.0, 1.0)
@@ -224,7 +228,7 @@ pub fn draw(edit sheet: Sheet, cousin: Cousin, pose: Pose, couch: Sofa, frame: I
     pose.mood,
     cousin.has_glasses,
   )
-  sheet.label_last_mark(Int(cousin.corner))
+  Face { cousin: cousin.corner, head: head.origin, end: sheet.marks.size }
 }
 
 // Whatever a rider has brought along to pass the time.

@@ -19,14 +19,15 @@ import ./ppm
 import ./rota { frames }
 import ./route
 import ./scenery
+import ./scene { Scene }
 import ./sheets { Piece }
+import ./sight
 import ./sofa
 import ./soundtrack
 import ./svg
 import ./tower
 import ./upholstery
 import ./wav
-import ./words
 
 // Everything that a seed decides, and whether the curtains are up.
 pub data Film {
@@ -52,6 +53,9 @@ pub fn Film.new(seed: Int, has_curtains: Bool = true) -> Film uses nothing {
     evidence: evidence.choose(edit rng, cousins),
   }
 }
+
+// How many pixels the tower has slid down the page by a frame.
+pub fn Film.scroll(self, frame: Int) -> Int { tower.scroll_to(@party.route.bearing(frame)) }
 
 // The first frame in which a tread is colored in, or none if it never is. The near flight would
 // hide the cousins while they're behind it, so it's only a sketch until they're about to step on
@@ -136,64 +140,22 @@ pub fn Film.backdrops(self, least_scroll: Int, most_scroll: Int) -> List<Backdro
   backdrops
 }
 
-pub fn Film.all_backdrops(self) -> List<Backdrop> {
-  @backdrops(@scene(0).scroll, @scene(frames).scroll)
-}
-
-// All that moves in a frame, but for the names.
-pub fn Film.scene(self, number: Int) -> Frame {
-  var cats = sheets.for_frame(@seed, number, :cats)
-  var bubbles = sheets.for_frame(@seed, number, :bubbles)
-  @evidence.draw_cats(edit cats, @party, number)
-  words.draw_bubbles(edit bubbles, @party, number)
-
-  var cels: List<Cel> = [Cel { layer: tower.wall_layer, marks: cats.marks }]
-  cels.append(@evidence.dents(@party, @seed, number))
-  cels.append(@party.cels(@seed, number))
-  cels.push(Cel { layer: tower.words_layer, marks: bubbles.marks })
-  cels.retain(cel => not cel.marks.is_empty())
-  Frame { scroll: tower.scroll_to(@party.route.bearing(number)), cels }
-}
-
-// The middle of a face, as it's drawn, is within this many pixels of the middle of the head.
-const face_middle = 4.0
-
-// A face counts as hidden if there's something solid over all of these, from its middle.
-const face_spots = [
-  point(0.0, 0.0),
-  point(-16.0, 0.0),
-  point(16.0, 0.0),
-  point(0.0, -16.0),
-  point(0.0, 16.0),
-]
-
-// How much of each cousin's face is in sight in a frame.
-fn Film.sights(self, backdrops: [Backdrop], number: Int) -> List<names.Sight> {
-  (cels, heads) = (@scene(number).cels, @party.heads(number))
-  List.filled_by(heads.size, i => {
-    is_covered =
-      flipbook.any_after(backdrops, cels, number, i, mark => mark.covers(heads[i], face_middle))
-    if not is_covered { return :clear }
-
-    is_hidden = face_spots.all(spot => flipbook.any_after(backdrops, cels, number, i, mark => {
-      mark.ink.fill is not none and mark.covers(heads[i] + spot, 0.0)
-    }))
-
-    if is_hidden { :hidden } else { :partly }
-  })
-}
+pub fn Film.all_backdrops(self) -> List<Backdrop> { @backdrops(@scroll(0), @scroll(frames)) }
 
 // Where the names go in the frames `from..to`. That depends on who's in sight in the frames round
 // them too, so `backdrops` has to be all of them.
 pub fn Film.plan_names(self, backdrops: [Backdrop], from: Int, to: Int) -> names.Plan {
-  names.Plan(@party, from, to, number => @sights(backdrops, number))
+  names.Plan(@party, from, to, number => sight.sights(Scene(self, number), backdrops, number))
 }
 
+// A frame's scene, with the names written in.
 pub fn Film.frame(self, plan: names.Plan, number: Int) -> Frame {
-  var frame = @scene(number), sheet = sheets.for_frame(@seed, number, :names)
+  var scene = Scene(self, number), sheet = sheets.for_frame(@seed, number, :names)
   plan.draw(edit sheet, @party, number)
-  frame.cels.insert(0, Cel { layer: tower.words_layer, marks: sheet.marks })
-  frame
+
+  // They're in the same layer as the bubbles, and go under those.
+  scene.cels.insert(0, Cel { layer: tower.words_layer, marks: sheet.marks })
+  Frame { scroll: scene.scroll, cels: take scene.cels }
 }
 
 pub fn Film.captions(self, tracing: Int) -> List<Mark> {

@@ -44,7 +44,7 @@ fn reaches_page(mark: Mark) -> Bool {
 
 // The scenery that's on the page in a frame, as it lies on the page.
 fn visible_scenery(film: Film, number: Int) -> List<(crayon.Ink, Point)> {
-  scroll = film.scene(number).scroll
+  scroll = Scene(film, number).scroll
   var seen = List<(crayon.Ink, Point)>()
   for cel in flipbook.flatten(film.backdrops(scroll, scroll), [], number) {
     for mark in cel.marks {
@@ -70,7 +70,7 @@ test "the helper's corner and the space under it are drawn over, in every frame"
 
   // With colors that nothing else has, the three things that may hide the helper can be picked out.
   (film.party.blanket.color, film.home.pillar, film.home.curtains) = (0xff00ff, 0x00ffff, 0x00ff00)
-  var backdrops = film.backdrops(film.scene(0).scroll, film.scene(frames).scroll)
+  var backdrops = film.all_backdrops()
   for edit backdrop in backdrops {
     backdrop.marks.retain(
       mark => is_filled_with(mark, 0x00ffff, :easy) or is_filled_with(mark, 0x00ff00, :hard)
@@ -81,7 +81,7 @@ test "the helper's corner and the space under it are drawn over, in every frame"
     couch = film.party.route.sofa(number)
     corner = couch.corner(film.party.route.rota.resting(number))
     var screens = List<Mark>()
-    for cel in flipbook.flatten(backdrops, film.scene(number).cels, number) {
+    for cel in flipbook.flatten(backdrops, Scene(film, number).cels, number) {
       screens.append(
         cel.marks.filter(
           mark => is_filled_with(mark, 0xff00ff, :hard)
@@ -130,7 +130,7 @@ test "somebody standing in the gap would make no difference to a picture, at any
       }
     })
 
-    scroll = film.scene(number).scroll
+    scroll = Scene(film, number).scroll
     pictures = [screens, helper + screens].map(
       marks => printer.picture([], Frame { scroll, cels: [Cel { layer: 0, marks }] }, [], number)
     )
@@ -207,7 +207,7 @@ test "the sofa's own corner never shows through what's hiding it" {
     colors.mix(0x0000ff, colors.black, 14),
     colors.mix(0x0000ff, colors.paper, 30),
   ]
-  var backdrops = film.backdrops(film.scene(0).scroll, film.scene(frames).scroll)
+  var backdrops = film.all_backdrops()
   for edit backdrop in backdrops { backdrop.marks.retain(mark => mark.ink.fill is not none) }
 
   for number in 0..frames {
@@ -217,7 +217,7 @@ test "the sofa's own corner never shows through what's hiding it" {
 
     // This is a little way into the sofa, so that it's not on the very edge of the drawing.
     at = tower.project(couch.corner(corner).mix(couch.at(0.0, 0.0, 0.3), 0.04))
-    marks = flipbook.flatten(backdrops, film.scene(number).cels, number).flat_map(cel => cel.marks)
+    marks = flipbook.flatten(backdrops, Scene(film, number).cels, number).flat_map(cel => cel.marks)
     top = marks.last_where(mark => mark.ink.fill is not none and geometry.encloses(mark.points, at))
       else panic("nothing is drawn at the corner")
     expect shades.all(shade => not is_filled_with(top, shade, :hard))
@@ -316,7 +316,7 @@ test "without curtains, what moves is only drawn differently while a curtain hid
     x = tower.project(route.sofa(number).corner(route.rota.resting(number))).x
     is_behind_curtain = hiding.curtain(route, rota.shift_of(number)) is some(panel)
       and panel.top_left.x < x < panel.bottom_right.x
-    if not is_behind_curtain { expect bare.scene(number) == hung.scene(number) }
+    if not is_behind_curtain { expect Scene(bare, number) == Scene(hung, number) }
   }
 }
 

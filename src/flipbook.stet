@@ -31,41 +31,24 @@ pub fn Backdrop.is_shown(self, frame: Int) -> Bool {
   @tracing == tracing_in(frame) and @first_frame <= frame
 }
 
+// A backdrop or a cel, as it's shown in a frame. `cel` says which of the frame's cels it is.
+pub data Shown { layer: Int, marks: [Mark], cel: Int? = none }
+
 // The backdrops and cels of one frame, from back to front.
-pub fn flatten(backdrops: [Backdrop], cels: [Cel], frame: Int) -> List<Cel> {
-  var shown = List<Cel>()
+pub fn flatten(backdrops: [Backdrop], cels: [Cel], frame: Int) -> List<Shown> {
+  var shown = List<Shown>()
   for backdrop in backdrops {
     if backdrop.is_shown(frame) {
-      shown.push(Cel { layer: backdrop.layer, marks: backdrop.marks })
+      shown.push(Shown { layer: backdrop.layer, marks: backdrop.marks })
     }
   }
 
-  shown.extend(cels)
-  shown.sort_by(cel => cel.layer)
+  for i, cel in cels {
+    shown.push(Shown { layer: cel.layer, marks: cel.marks, cel: i })
+  }
+
+  shown.sort_by(one => one.layer)
   shown
-}
-
-// Whether a frame has a mark that's drawn after the one with this label, and passes a test.
-pub fn any_after(
-  backdrops: [Backdrop],
-  cels: [Cel],
-  frame: Int,
-  label: Int,
-  passes: fn(Mark) -> Bool,
-) -> Bool {
-  for i, own in cels {
-    last = own.marks.find_where(mark => mark.label == label) else continue
-    for j, cel in cels {
-      if (cel.layer, j) > (own.layer, i) and cel.marks.any(passes) { return true }
-    }
-
-    return own.marks[last + 1..].any(passes)
-      or backdrops.any(
-        one => one.layer > own.layer and one.is_shown(frame) and one.marks.any(passes)
-      )
-  }
-
-  panic("no mark has that label")
 }
 
 // Whether any of the marks is on the page, or close to it, at some scroll from `least` to `most`.

@@ -10,12 +10,9 @@ import ./geometry { Point, distance_to_line, point }
 import ./hiding
 import ./party { Party }
 import ./rota { Corner }
+import ./sight { Sight }
 import ./tower { project }
 import ./words { Tag, head_room }
-
-// How much of a face can be seen. Only a clear one is pointed at, but a name mustn't be taken for
-// that of a face that's partly in sight either.
-pub type Sight = clear | partly | hidden
 
 data Line { from: Point, to: Point }
 

@@ -3,7 +3,7 @@ import ./blanket { Blanket }
 import ./crayon { Sheet }
 import ./drape
 import ./family { Cousin }
-import ./figure
+import ./figure { Face }
 import ./flipbook { Cel }
 import ./geometry { Point }
 import ./hiding
@@ -19,8 +19,11 @@ import ./upholstery { Upholstery }
 // `cousins` is in the order of their corners.
 pub data Party { route: Route, upholstery: Upholstery, blanket: Blanket, cousins: List<Cousin> }
 
+// A cel, and the face of the cousin who's drawn on it, if anybody is.
+pub data Cutout { cel: Cel, face: Face? = none }
+
 // Something that stands beside the sofa.
-data Neighbor { cel: Cel, depth: F64, is_in_front: Bool }
+data Neighbor { cutout: Cutout, depth: F64, is_in_front: Bool }
 
 // Whether a corner's cousin is nearer than the sofa. The outer two stand partly beside it.
 fn stands_in_front(couch: Sofa, corner: Corner) -> Bool {
@@ -29,12 +32,10 @@ fn stands_in_front(couch: Sofa, corner: Corner) -> Bool {
 
 fn standing(seed: Int, couch: Sofa, cousin: Cousin, body: Pose, frame: Int) -> Neighbor {
   var sheet = sheets.for_frame(seed, frame, :cousin(cousin.corner))
-  figure.draw(edit sheet, cousin, body, couch, frame)
+  face = figure.draw(edit sheet, cousin, body, couch, frame)
+  layer = layer_over([body.hips, body.feet[0].at, body.feet[1].at])
   Neighbor {
-    cel: Cel {
-      layer: layer_over([body.hips, body.feet[0].at, body.feet[1].at]),
-      marks: sheet.marks,
-    },
+    cutout: Cutout { cel: Cel { layer, marks: sheet.marks }, face },
     depth: body.hips.y,
     is_in_front: stands_in_front(couch, cousin.corner),
   }
@@ -42,20 +43,20 @@ fn standing(seed: Int, couch: Sofa, cousin: Cousin, body: Pose, frame: Int) -> N
 
 // Puts the sofa among its neighbors. A cel moves to a later layer if that's needed to keep it in
 // front of an earlier one, but the sofa never moves to the other side of the pillar.
-fn in_order(take couch: Cel, take neighbors: List<Neighbor>) -> List<Cel> {
+fn in_order(take couch: Cutout, take neighbors: List<Neighbor>) -> List<Cutout> {
   neighbors.sort_by(neighbor => neighbor.depth)
-  var behind = List<Cel>(), in_front = List<Cel>()
+  var behind = List<Cutout>(), in_front = List<Cutout>()
   for neighbor in take neighbors {
-    if neighbor.is_in_front { in_front.push(neighbor.cel) } else { behind.push(neighbor.cel) }
+    if neighbor.is_in_front { in_front.push(neighbor.cutout) } else { behind.push(neighbor.cutout) }
   }
 
-  for cel in behind {
-    if (cel.layer < tower.pillar_layer) == (couch.layer < tower.pillar_layer) {
-      couch.layer = max(couch.layer, cel.layer)
+  for Cutout { cel, .. } in behind {
+    if (cel.layer < tower.pillar_layer) == (couch.cel.layer < tower.pillar_layer) {
+      couch.cel.layer = max(couch.cel.layer, cel.layer)
     }
   }
 
-  for edit cel in in_front { cel.layer = max(cel.layer, couch.layer) }
+  for edit cutout in in_front { cutout.cel.layer = max(cutout.cel.layer, couch.cel.layer) }
   behind + [couch] + in_front
 }
 
@@ -80,7 +81,7 @@ fn Party.tail(
   // Left of the pillar and behind it, the back of the corner's own tread is in front of the hem.
   if corner.out < 0.0 and floor.x < 0.0 and floor.y < 0.0 { layer -= 1 }
   hanging = Neighbor {
-    cel: Cel { layer, marks: sheet.marks },
+    cutout: Cutout { cel: Cel { layer, marks: sheet.marks } },
     depth: couch.corner(corner).y - 0.25,
     is_in_front: hangs_in_front(couch, corner),
   }
@@ -97,9 +98,10 @@ fn hangs_in_front(couch: Sofa, corner: Corner) -> Bool {
     and not (corner is :lower_inner and couch.corner(corner).x < 0.0)
 }
 
-// Draws the sofa, with the blanket on it, and the rider if they're aboard. `spreads` is by corner.
-fn Party.draw_sofa(self, edit sheet: Sheet, frame: Int, rider: Cousin, rest: Pose, spreads: [F64]) {
-  couch = @route.sofa(frame)
+// The sofa, with the blanket on it, and the rider if they're aboard. `spreads` is by corner.
+fn Party.sofa_cutout(self, seed: Int, frame: Int, rider: Cousin, spreads: [F64]) -> Cutout {
+  var sheet = sheets.for_frame(seed, frame, :sofa), face: Face? = none
+  (couch, rest) = (@route.sofa(frame), @pose(rider, frame))
   is_tucked_in = resting.is_tucked_in(frame)
   airing = hiding.airing(@route, frame)
   @upholstery.draw(edit sheet, couch, (edit cushions) => {
@@ -107,11 +109,11 @@ fn Party.draw_sofa(self, edit sheet: Sheet, frame: Int, rider: Cousin, rest: Pos
       @blanket.draw_train(edit cushions, couch, corner, spreads[i], frame)
     }
 
-    if is_tucked_in { figure.draw(edit cushions, rider, rest, couch, frame) }
+    if is_tucked_in { face = figure.draw(edit cushions, rider, rest, couch, frame) }
     @blanket.draw_middle(edit cushions, couch, rest.hands, airing, frame)
     if is_tucked_in and airing == 0.0 { figure.draw_pastime(edit cushions, rider, rest, frame) }
     if not is_tucked_in and resting.is_aboard(frame) {
-      figure.draw(edit cushions, rider, rest, couch, frame)
+      face = figure.draw(edit cushions, rider, rest, couch, frame)
     }
   })
 
@@ -122,6 +124,8 @@ fn Party.draw_sofa(self, edit sheet: Sheet, frame: Int, rider: Cousin, rest: Pos
       @blanket.draw_tuck(edit sheet, couch, corner, frame)
     }
   }
+
+  Cutout { cel: Cel { layer: layer_over([couch.origin]), marks: sheet.marks }, face }
 }
 
 pub fn Party.pose(self, cousin: Cousin, frame: Int) -> Pose {
@@ -137,23 +141,21 @@ pub fn Party.heads(self, frame: Int) -> List<Point> {
   @cousins.map(cousin => tower.project(@pose(cousin, frame).head(cousin.build)))
 }
 
-pub fn Party.cels(self, seed: Int, frame: Int) -> List<Cel> {
+pub fn Party.cutouts(self, seed: Int, frame: Int) -> List<Cutout> {
   couch = @route.sofa(frame)
   rider = @cousins[Int(@route.rota.resting(frame))]
   spreads = Corner.all.map(corner => F64(hiding.blanket_spread(@route, corner, frame)) / 100.0)
-  var neighbors = List<Neighbor>(), spills = List<Cel>()
+  var neighbors = List<Neighbor>(), spills = List<Cutout>()
   for i, cousin in @cousins {
     if spreads[i] > 0.0 {
       (hanging, spill) = @tail(seed, couch, cousin.corner, spreads[i], frame)
       neighbors.push(hanging)
-      spills.push(spill)
+      spills.push(Cutout { cel: spill })
     }
 
     if cousin.corner == rider.corner and resting.is_aboard(frame) { continue }
     neighbors.push(standing(seed, couch, cousin, @pose(cousin, frame), frame))
   }
 
-  var sheet = sheets.for_frame(seed, frame, :sofa)
-  @draw_sofa(edit sheet, frame, rider, @pose(rider, frame), spreads)
-  spills + in_order(Cel { layer: layer_over([couch.origin]), marks: sheet.marks }, neighbors)
+  spills + in_order(@sofa_cutout(seed, frame, rider, spreads), neighbors)
 }

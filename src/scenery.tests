@@ -1,5 +1,6 @@
 import ./crayon { Mark }
 import ./film { Film }
+import ./scene { Scene }
 import ./flipbook
 import ./geometry { encloses }
 import ./rota
@@ -39,7 +40,7 @@ test "every planted foot has its shoe drawn on a tread that's been colored in" {
   treads.retain(backdrop => not backdrop.marks.is_empty())
 
   for frame in 0..rota.frames {
-    cels = film.scene(frame).cels
+    cels = Scene(film, frame).cels
     for cousin in film.party.cousins {
       for foot in film.party.pose(cousin, frame).feet {
         if not foot.is_planted { continue }
@@ -69,7 +70,7 @@ fn outline_of(marks: [Mark]) -> List<(crayon.Ink, Int)> {
 }
 
 // Checks that some cel begins with a tracing of a drawing, and in the same place.
-fn check_shown(shown: [flipbook.Cel], draw: fn(edit Sheet)) {
+fn check_shown(shown: [flipbook.Shown], draw: fn(edit Sheet)) {
   var sheet = Sheet(0, 0)
   draw(edit sheet)
   (wanted, place) = (outline_of(sheet.marks), middle(sheet.marks[0]))

@@ -3,6 +3,7 @@ import ./colors { Color }
 import ./crayon { Mark }
 import ./family { Cousin }
 import ./film { Film }
+import ./scene { Scene }
 import ./flipbook { Backdrop }
 import ./geometry { Point, point }
 import ./letters
@@ -38,7 +39,7 @@ pub fn is_filled_with(mark: Mark, color: Color, pressure: crayon.Pressure) -> Bo
 
 // A film's scenery, with only the marks that can hide something.
 pub fn solid_scenery(made: Film) -> List<Backdrop> {
-  var backdrops = made.backdrops(made.scene(0).scroll, made.scene(rota.frames).scroll)
+  var backdrops = made.all_backdrops()
   for edit backdrop in backdrops { backdrop.marks.retain(mark => mark.ink.fill is not none) }
   backdrops
 }
@@ -48,7 +49,7 @@ fn is_opaque(mark: Mark) -> Bool { mark.ink.opacity > 70 }
 
 // A film's scenery, with only the fills and the strokes that could be drawn over a face.
 pub fn opaque_scenery(made: Film) -> List<Backdrop> {
-  var backdrops = made.backdrops(made.scene(0).scroll, made.scene(rota.frames).scroll)
+  var backdrops = made.all_backdrops()
   backdrops.retain(backdrop => backdrop.layer > tower.wall_layer)
   for edit backdrop in backdrops { backdrop.marks.retain(mark => is_opaque(mark)) }
   backdrops
@@ -56,7 +57,7 @@ pub fn opaque_scenery(made: Film) -> List<Backdrop> {
 
 // All the scenery that's on the page in a frame.
 pub fn scenery_in(made: Film, number: Int) -> List<Backdrop> {
-  scroll = made.scene(number).scroll
+  scroll = Scene(made, number).scroll
   made.backdrops(scroll, scroll)
 }
 
@@ -69,7 +70,7 @@ pub fn plan_of(made: Film, number: Int? = none) -> names.Plan {
 // The marks of a frame over some scenery, from back to front, but for the names.
 pub fn picture(made: Film, scenery: [Backdrop], number: Int) -> List<Mark> {
   var marks = List<Mark>()
-  for cel in take flipbook.flatten(scenery, made.scene(number).cels, number) {
+  for cel in take flipbook.flatten(scenery, Scene(made, number).cels, number) {
     marks.append(cel.marks)
   }
 
@@ -177,8 +178,9 @@ pub data Bubble { speaker: Cousin, tail: Mark, tip: Point }
 
 // A bubble is drawn as its paper and a line round that, and then its tail in the same way.
 pub fn find_bubbles(made: Film, number: Int) -> List<Bubble> {
-  marks =
-    made.scene(number).cels.filter(cel => cel.layer == tower.words_layer).flat_map(cel => cel.marks)
+  marks = Scene(made, number).cels
+    .filter(cel => cel.layer == tower.words_layer)
+    .flat_map(cel => cel.marks)
   var bubbles = List<Bubble>(), next = 0
   while marks[next..].find_where(mark => mark.ink.fill is not none) is some(skipped) {
     paper = next + skipped

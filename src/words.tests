@@ -1,5 +1,6 @@
 import ./figure
 import ./film { Film }
+import ./scene { Scene }
 import ./hiding
 import ./names { Plan }
 import ./samples
@@ -97,7 +98,7 @@ test "each cousin is seen to thank the gap, in a bubble that points at them" {
     for beat in rota.thanks_beat..rota.swap_beat {
       frame = shift * rota.shift_frames + beat
       marks = watching.picture(film, scenery, frame)
-      scroll = F64(film.scene(frame).scroll)
+      scroll = F64(Scene(film, frame).scroll)
       for line in cousin.thanks.lines() {
         said = find_writing(marks, line, letter_height) else panic("{line} isn't in frame {frame}")
         expect not crayon.hides(marks[said.end..], said.center)
@@ -192,7 +193,7 @@ test "every bubble plainly comes from a cousin who's in sight, in any seed" (see
 
 fn drawing_of(party: Party, cousin: Cousin, frame: Int) -> List<crayon.Mark> {
   var sheet = Sheet(0, frame)
-  figure.draw(edit sheet, cousin, party.pose(cousin, frame), party.route.sofa(frame), frame)
+  _ = figure.draw(edit sheet, cousin, party.pose(cousin, frame), party.route.sofa(frame), frame)
   sheet.marks
 }
 
