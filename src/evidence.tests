@@ -1,8 +1,10 @@
 import ./crayon { Mark }
 import ./film { Film }
-import ./scene { Scene }
+import ./finishing
+import ./layout
 import ./rota
 import ./samples
+import ./scene { Scene }
 import ./watching { every_film, find_writing, is_in_sight, middle }
 
 test "the name that's scribbled out isn't one of the cousins'" (seed: Int) {
@@ -87,7 +89,7 @@ fn times_crossed(marks: [Mark], at: Point) -> Int {
 
 test "five names are listed, and just the fifth is scribbled out" (seed: Int) {
   film = Film(seed)
-  marks = film.captions(each(0..3))
+  marks = finishing.captions(film, each(0..3))
   for name in film.party.cousins.map(cousin => cousin.name) + [film.evidence.fifth_name] {
     written = find_writing(marks, name, 34.0) else panic("{name} isn't listed")
     expect not crayon.hides(marks[written.end..], written.center)
@@ -125,8 +127,8 @@ test "every second storey has a keepsake with a place for each cousin, and one t
   seed: Int,
 ) {
   film = Film(seed)
-  hangings =
-    flipbook.flatten(film.backdrops(0, 4000), [], 0).filter(cel => cel.layer == tower.wall_layer)
+  hangings = flipbook.flatten(layout.backdrops(film, 0, 4000), [], 0)
+    .filter(cel => cel.layer == tower.wall_layer)
   for storey in [1 - film.evidence.cat_storey, 3 - film.evidence.cat_storey] {
     var sheet = Sheet(seed, 0)
     film.evidence.draw_keepsake(edit sheet, film.party, storey)

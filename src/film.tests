@@ -1,4 +1,14 @@
-import ./geometry { Point }
+import ./colors
+import ./crayon { Mark }
+import ./finishing
+import ./flipbook { Cel, Frame }
+import ./geometry { Point, point }
+import ./hiding
+import ./layout
+import ./output
+import ./ppm
+import ./rota { frames }
+import ./scene { Scene }
 import ./viewer
 import ./watching { is_filled_with }
 
@@ -7,20 +17,20 @@ type FrameNumber = Int where 0 <= it < frames
 // Most tests look at marks. This is what makes those count for the picture that's written.
 test "a still shows the frame's marks in order, with solid fills" (seed: Int, number: FrameNumber) {
   film = Film(seed)
-  frame = film.frame(watching.plan_of(film, number), number)
+  frame = finishing.frame(film, watching.plan_of(film, number), number)
 
   // This has all the scenery, so that none can have been left out as out of view by mistake.
-  cels = flipbook.flatten(film.backdrops(-2000, 6000), frame.cels, number)
+  cels = flipbook.flatten(layout.backdrops(film, -2000, 6000), frame.cels, number)
   drawn = viewer.on_page(cels.flat_map(cel => cel.marks), frame.scroll)
-    + viewer.on_page(film.captions(flipbook.tracing_in(number)), 0)
+    + viewer.on_page(finishing.captions(film, flipbook.tracing_in(number)), 0)
   wanted = drawn.filter(mark => reaches_page(mark))
-  seen = viewer.read_still(film.still(number)).filter(mark => reaches_page(mark))
+  seen = viewer.read_still(output.still(film, number)).filter(mark => reaches_page(mark))
   expect seen.size == wanted.size
   for i, mark in seen { expect mark == wanted[i] }
 }
 
 test "seeds 7 and 11 don't spoil each other's colors in one web page" {
-  (first, second) = (Film(7).still(203), Film(11).still(281))
+  (first, second) = (output.still(Film(7), 203), output.still(Film(11), 281))
   page: [Str; 2] = if each(true, false) { [first, second] } else { [second, first] }
   for still in page {
     (alone, shared) = (viewer.read_still(still), viewer.read_among(still, page))
@@ -32,8 +42,8 @@ test "a still looks the same whichever other shares its web page" (
   seeds: (Int, Int),
   numbers: (FrameNumber, FrameNumber),
 ) {
-  still = Film(seeds.0).still(numbers.0)
-  other = Film(each(seeds.0, seeds.1), has_curtains: false).still(numbers.1)
+  still = output.still(Film(seeds.0), numbers.0)
+  other = output.still(Film(each(seeds.0, seeds.1), has_curtains: false), numbers.1)
   (alone, shared) = (viewer.read_still(still), viewer.read_among(still, [still, other]))
   for i, mark in alone { expect shared[i].ink == mark.ink }
 }
@@ -44,9 +54,9 @@ fn reaches_page(mark: Mark) -> Bool {
 
 // The scenery that's on the page in a frame, as it lies on the page.
 fn visible_scenery(film: Film, number: Int) -> List<(crayon.Ink, Point)> {
-  scroll = Scene(film, number).scroll
+  scroll = film.scroll(number)
   var seen = List<(crayon.Ink, Point)>()
-  for cel in flipbook.flatten(film.backdrops(scroll, scroll), [], number) {
+  for cel in flipbook.flatten(layout.backdrops(film, scroll, scroll), [], number) {
     for mark in cel.marks {
       for at in mark.points { seen.push((mark.ink, at + point(0.0, F64(scroll)))) }
     }
@@ -70,7 +80,7 @@ test "the helper's corner and the space under it are drawn over, in every frame"
 
   // With colors that nothing else has, the three things that may hide the helper can be picked out.
   (film.party.blanket.color, film.home.pillar, film.home.curtains) = (0xff00ff, 0x00ffff, 0x00ff00)
-  var backdrops = film.all_backdrops()
+  var backdrops = layout.all_backdrops(film)
   for edit backdrop in backdrops {
     backdrop.marks.retain(
       mark => is_filled_with(mark, 0x00ffff, :easy) or is_filled_with(mark, 0x00ff00, :hard)
@@ -130,7 +140,7 @@ test "somebody standing in the gap would make no difference to a picture, at any
       }
     })
 
-    scroll = Scene(film, number).scroll
+    scroll = film.scroll(number)
     pictures = [screens, helper + screens].map(
       marks => printer.picture([], Frame { scroll, cels: [Cel { layer: 0, marks }] }, [], number)
     )
@@ -142,9 +152,9 @@ test "a run of pictures has each frame in order, just as it is alone" {
   set_time_limit(120s)
   (film, first) = (Film(7), each(0, frames - 5))
   var together = List<u8>(), apart = List<u8>()
-  film.pictures(602, first, first + 5, picture => together.extend(picture))
+  output.pictures(film, 602, first, first + 5, picture => together.extend(picture))
   for number in first..first + 5 {
-    film.pictures(602, number, number + 1, picture => apart.extend(picture))
+    output.pictures(film, 602, number, number + 1, picture => apart.extend(picture))
   }
 
   expect together == apart
@@ -207,7 +217,7 @@ test "the sofa's own corner never shows through what's hiding it" {
     colors.mix(0x0000ff, colors.black, 14),
     colors.mix(0x0000ff, colors.paper, 30),
   ]
-  var backdrops = film.all_backdrops()
+  var backdrops = layout.all_backdrops(film)
   for edit backdrop in backdrops { backdrop.marks.retain(mark => mark.ink.fill is not none) }
 
   for number in 0..frames {
@@ -236,7 +246,7 @@ fn extent(cel: Cel, scroll: Int) -> (Point, Point) {
 test "the frame that would follow the last one has everything where the first has it" (seed: Int) {
   film = Film(seed)
   plan = watching.plan_of(film, 0)
-  (first, next) = (film.frame(plan, 0), film.frame(plan, frames))
+  (first, next) = (finishing.frame(film, plan, 0), finishing.frame(film, plan, frames))
   expect first.cels.map(cel => cel.layer) == next.cels.map(cel => cel.layer)
   for i, cel in first.cels {
     (was, now) = (extent(cel, first.scroll), extent(next.cels[i], next.scroll))
@@ -249,7 +259,8 @@ test "the frames on either side of the join are the same a loop later, stroke fo
   film = each(watching.every_film())
   plan = watching.plan_of(film, 0)
   for number in -8..8 {
-    (first, next) = (film.frame(plan, number), film.frame(plan, number + frames))
+    (first, next) =
+      (finishing.frame(film, plan, number), finishing.frame(film, plan, number + frames))
     climb = point(0.0, F64(next.scroll - first.scroll))
     expect next.scroll - first.scroll == tower.storeys * tower.storey_pixels
     expect first.cels.map(cel => cel.layer) == next.cels.map(cel => cel.layer)
@@ -301,9 +312,9 @@ test "without curtains, a seed has the same house, family, sofa and way up" (see
 test "without curtains, the rest of the scenery is the same, and there's nothing new" (seed: Int) {
   var hung = Film(seed), bare = Film(seed, has_curtains: false)
   (hung.home.curtains, bare.home.curtains) = (0x00ff00, 0x00ff00)
-  before = hung.backdrops(-2000, 6000)
+  before = layout.backdrops(hung, -2000, 6000)
   rest = before.filter(piece => not is_filled_with(piece.marks[0], 0x00ff00, :hard))
-  expect rest.size < before.size and bare.backdrops(-2000, 6000) == rest
+  expect rest.size < before.size and layout.backdrops(bare, -2000, 6000) == rest
 }
 
 test "without curtains, what moves is only drawn differently while a curtain hid the gap" {

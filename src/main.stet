@@ -4,6 +4,7 @@ import cli
 import io
 import ./film { Film }
 import ./flipbook
+import ./output
 import ./ppm
 import ./rota
 
@@ -46,11 +47,11 @@ fn write(options: Options, format: Format, add: fn([u8]) fails io.Error) {
   film = Film(options.seed, has_curtains: not options.no_curtains)
   width = options.width else flipbook.width
   match (format, options.frame.map(frame => frame % rota.frames)) {
-    (:svg, some(frame)) => add(film.still(frame))
-    (:svg, none) => add(film.animation())
-    (:ppm, some(frame)) => film.pictures(width, frame, frame + 1, add)
-    (:ppm, none) => film.pictures(width, 0, rota.frames, add)
-    (:wav, _) => add(film.sound())
+    (:svg, some(frame)) => add(output.still(film, frame))
+    (:svg, none) => add(output.animation(film))
+    (:ppm, some(frame)) => output.pictures(film, width, frame, frame + 1, add)
+    (:ppm, none) => output.pictures(film, width, 0, rota.frames, add)
+    (:wav, _) => add(output.sound(film))
   }
 }
 

@@ -15,7 +15,7 @@ test "a frame is the same whether it's printed or saved" with scenarios {
 test "the frame that's printed is the one that was asked for" with scenarios {
   (seed, frame) = each((-3, 959), (8, 203))
   with_tool(() => {
-    expect run_command("--seed {seed} --frame {frame}").stdout == Film(seed).still(frame)
+    expect run_command("--seed {seed} --frame {frame}").stdout == output.still(Film(seed), frame)
   })
 }
 
@@ -34,7 +34,7 @@ test "a still is saved as SVG, at the ends of the ranges and under any name" wit
   )
   with_tool(() => {
     expect run_command("{options} {name}") == CommandResult {}
-    expect read_file(name) == Film(seed).still(frame)
+    expect read_file(name) == output.still(Film(seed), frame)
   })
 }
 
@@ -84,7 +84,7 @@ test format_of {
 test "--format outranks the file's name" with scenarios {
   with_tool(() => {
     expect run_command("--frame 0 --format svg --out still.ppm") == CommandResult {}
-    expect read_file("still.ppm") == Film(1).still(0)
+    expect read_file("still.ppm") == output.still(Film(1), 0)
   })
 }
 
@@ -131,7 +131,7 @@ test "the sound is 96 seconds long, and is the seed's own" with scenarios {
     expect run_command("--seed 7 --out sofa.wav") == CommandResult {}
     sound = read_file_bytes("sofa.wav") else panic("it wasn't saved")
     expect sound.size == 44 + 2 * 4_233_600
-    expect sound == Film(7).sound() and sound != Film(8).sound()
+    expect sound == output.sound(Film(7)) and sound != output.sound(Film(8))
   })
 }
 
@@ -143,8 +143,8 @@ test "--no-curtains takes them out of a still, wherever it comes" with scenarios
   )
   with_tool(() => {
     expect run_command(options) == CommandResult {}
-    expect read_file("still.svg") == Film(seed, has_curtains: false).still(frame)
-    expect read_file("still.svg") != Film(seed).still(frame)
+    expect read_file("still.svg") == output.still(Film(seed, has_curtains: false), frame)
+    expect read_file("still.svg") != output.still(Film(seed), frame)
   })
 }
 
@@ -155,7 +155,13 @@ test "--no-curtains takes them out of a picture, at any width" with scenarios {
     ("--seed 0 --frame 310 --format ppm --width 400 --no-curtains", 0, 310, 400),
   )
   var wanted = List<u8>()
-  Film(seed, has_curtains: false).pictures(width, frame, frame + 1, one => wanted.extend(one))
+  output.pictures(
+    Film(seed, has_curtains: false),
+    width,
+    frame,
+    frame + 1,
+    one => wanted.extend(one),
+  )
   with_tool(() => {
     expect run_command("{options} --out still.ppm") == CommandResult {}
     expect read_file_bytes("still.ppm") == wanted
@@ -166,7 +172,7 @@ test "--no-curtains leaves the sound as it is" with scenarios {
   set_time_limit(120s)
   with_tool(() => {
     expect run_command("--seed 7 --no-curtains --out bare.wav") == CommandResult {}
-    expect read_file_bytes("bare.wav") == Film(7).sound()
+    expect read_file_bytes("bare.wav") == output.sound(Film(7))
   })
 }
 

@@ -1,14 +1,16 @@
 // These look at the names in finished frames, as a viewer does.
 import ./crayon { Mark }
 import ./film { Film }
+import ./finishing
 import ./flipbook { Backdrop }
+import ./layout
 import ./watching { Face, Name, distance_to, film_of, plan_of }
 
 // The names in a frame, and everybody's face, in the order of their corners.
 data View { names: List<Name>, faces: List<Face>, is_covered: List<Bool> }
 
 fn view_of(film: Film, scenery: [Backdrop], plan: Plan, number: Int) -> View {
-  cels = film.frame(plan, number).cels
+  cels = finishing.frame(film, plan, number).cels
   words = cels.filter(cel => cel.layer == tower.words_layer).flat_map(cel => cel.marks)
 
   // A face that a pointer runs across is still in sight.
@@ -155,7 +157,7 @@ test "a name that hops stays put for the next three frames, even at the join" {
 test "a face that's behind the sketched stairs is pointed at" {
   set_time_limit(120s)
   film = film_of(7)
-  (scenery, plan) = (film.all_backdrops(), plan_of(film, 0))
+  (scenery, plan) = (layout.all_backdrops(film), plan_of(film, 0))
   var behind_sketch = List<Name>()
   for number in 0..rota.swap_beat {
     marks = watching.picture(film, scenery, number)

@@ -1,9 +1,12 @@
 import ./crayon { Mark }
 import ./film { Film }
-import ./scene { Scene }
+import ./finishing
 import ./flipbook
 import ./geometry { encloses }
+import ./layout
+import ./output
 import ./rota
+import ./scene { Scene }
 import ./watching { every_film, is_filled_with, middle }
 
 const wood: Color = 0x00ff80
@@ -82,7 +85,7 @@ fn check_shown(shown: [flipbook.Shown], draw: fn(edit Sheet)) {
 
 test "every part of the house is drawn from the seed's own choices" (seed: Int) {
   film = Film(seed)
-  shown = flipbook.flatten(film.backdrops(0, 4000), [], rota.frames - 1)
+  shown = flipbook.flatten(layout.backdrops(film, 0, 4000), [], rota.frames - 1)
   for storey in 0..tower.storeys {
     check_shown(shown, (edit sheet) => draw_wall(edit sheet, film.home, storey))
     check_shown(shown, (edit sheet) => draw_window(edit sheet, film.home, storey))
@@ -123,13 +126,13 @@ test "each of the house's choices shows on the page" {
     House { ..home, windows: if home.windows is :round { :square } else { :round } },
     House { ..home, weather: if home.weather is :night { :sunny } else { :night } },
   )
-  expect Film { ..film, home: other }.still(921) != film.still(921)
+  expect output.still(Film { ..film, home: other }, 921) != output.still(film, 921)
 }
 
 // This follows what a viewer gets from frame to frame, and so catches tracings that are all alike
 // as well as ones that aren't shown in turn.
 test "every piece of scenery trembles, five times a second" (seed: Int, start: u8) {
-  backdrops = Film(seed).backdrops(0, 4000)
+  backdrops = layout.backdrops(Film(seed), 0, 4000)
   for frame in Int(start)..Int(start) + 6 {
     was = flipbook.flatten(backdrops, [], frame)
     now = flipbook.flatten(backdrops, [], frame + 2)
@@ -140,5 +143,6 @@ test "every piece of scenery trembles, five times a second" (seed: Int, start: u
 
 test "the title and the list of names tremble too" (seed: Int) {
   (film, frame) = (Film(seed), each(0..6))
-  expect film.captions(flipbook.tracing_in(frame)) != film.captions(flipbook.tracing_in(frame + 2))
+  expect finishing.captions(film, flipbook.tracing_in(frame))
+    != finishing.captions(film, flipbook.tracing_in(frame + 2))
 }

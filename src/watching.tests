@@ -3,13 +3,15 @@ import ./colors { Color }
 import ./crayon { Mark }
 import ./family { Cousin }
 import ./film { Film }
-import ./scene { Scene }
+import ./finishing
 import ./flipbook { Backdrop }
 import ./geometry { Point, point }
+import ./layout
 import ./letters
 import ./names
 import ./rota
 import ./samples
+import ./scene { Scene }
 import ./tower
 
 // A seed's film, where the cousins' skins are colors that nothing else has, so that they can be
@@ -39,7 +41,7 @@ pub fn is_filled_with(mark: Mark, color: Color, pressure: crayon.Pressure) -> Bo
 
 // A film's scenery, with only the marks that can hide something.
 pub fn solid_scenery(made: Film) -> List<Backdrop> {
-  var backdrops = made.all_backdrops()
+  var backdrops = layout.all_backdrops(made)
   for edit backdrop in backdrops { backdrop.marks.retain(mark => mark.ink.fill is not none) }
   backdrops
 }
@@ -49,7 +51,7 @@ fn is_opaque(mark: Mark) -> Bool { mark.ink.opacity > 70 }
 
 // A film's scenery, with only the fills and the strokes that could be drawn over a face.
 pub fn opaque_scenery(made: Film) -> List<Backdrop> {
-  var backdrops = made.all_backdrops()
+  var backdrops = layout.all_backdrops(made)
   backdrops.retain(backdrop => backdrop.layer > tower.wall_layer)
   for edit backdrop in backdrops { backdrop.marks.retain(mark => is_opaque(mark)) }
   backdrops
@@ -57,14 +59,14 @@ pub fn opaque_scenery(made: Film) -> List<Backdrop> {
 
 // All the scenery that's on the page in a frame.
 pub fn scenery_in(made: Film, number: Int) -> List<Backdrop> {
-  scroll = Scene(made, number).scroll
-  made.backdrops(scroll, scroll)
+  scroll = made.scroll(number)
+  layout.backdrops(made, scroll, scroll)
 }
 
 // Where the names go in one frame, or else in all of them.
 pub fn plan_of(made: Film, number: Int? = none) -> names.Plan {
   (from, to) = if number is some(only) { (only, only + 1) } else { (0, rota.frames) }
-  made.plan_names(made.all_backdrops(), from, to)
+  finishing.plan_names(made, layout.all_backdrops(made), from, to)
 }
 
 // The marks of a frame over some scenery, from back to front, but for the names.

@@ -1,15 +1,15 @@
 import ./figure
 import ./film { Film }
-import ./scene { Scene }
+import ./finishing
 import ./hiding
 import ./names { Plan }
 import ./samples
 import ./scenery { draw_curtain }
 import ./sofa { Length }
+import ./tower { project }
 import ./watching {
   distance_to, every_film, film_of, find_bubbles, find_face, find_writing, plan_of,
 }
-import ./tower { project }
 
 test "each cousin says thanks aloud, and each mishap gets a shout" (seed: Int) {
   party = Film(seed).party
@@ -98,7 +98,7 @@ test "each cousin is seen to thank the gap, in a bubble that points at them" {
     for beat in rota.thanks_beat..rota.swap_beat {
       frame = shift * rota.shift_frames + beat
       marks = watching.picture(film, scenery, frame)
-      scroll = F64(Scene(film, frame).scroll)
+      scroll = F64(film.scroll(frame))
       for line in cousin.thanks.lines() {
         said = find_writing(marks, line, letter_height) else panic("{line} isn't in frame {frame}")
         expect not crayon.hides(marks[said.end..], said.center)
@@ -118,7 +118,7 @@ test "each cousin's name, or else what they're saying, is written in the frame" 
   film = each(every_film())
   plan = plan_of(film)
   for frame in 0..rota.frames by 7 {
-    marks = film.frame(plan, frame).cels.flat_map(cel => cel.marks)
+    marks = finishing.frame(film, plan, frame).cels.flat_map(cel => cel.marks)
     for cousin in film.party.cousins {
       text = speech(film.party.route, cousin, frame) else cousin.name
       expect text.lines().all(line => find_writing(marks, line, letter_height) is not none)
@@ -146,7 +146,7 @@ fn check_speakers(film: Film, scenery: [flipbook.Backdrop], plan: Plan, frame: I
   corner = couch.corner(film.party.route.rota.resting(frame))
   floor = tower.floor_under(corner, couch.bearing)
   for bubble in find_bubbles(film, frame) {
-    cels = flipbook.flatten(scenery, film.frame(plan, frame).cels, frame)
+    cels = flipbook.flatten(scenery, finishing.frame(film, plan, frame).cels, frame)
     marks = cels.flat_map(cel => cel.marks)
     face = find_face(marks, bubble.speaker)
     expect face.is_in_sight(marks)
