@@ -11,8 +11,9 @@ import ./hiding
 import ./party { Party }
 import ./rota { Corner }
 import ./sight { Sight }
+import ./tags { Tag, head_room }
 import ./tower { project }
-import ./words { Tag, head_room }
+import ./words
 
 data Line { from: Point, to: Point }
 
@@ -43,7 +44,7 @@ fn Crowd.is_speaking(self, cousin: Int) -> Bool {
   @bubbles.any(bubble => Int(bubble.speaker) == cousin)
 }
 
-pub fn name_reach(name: Str) -> Point { words.reach_of(name) + point(4.0, 0.0) }
+pub fn name_reach(name: Str) -> Point { tags.reach_of(name) + point(4.0, 0.0) }
 
 // The middle of the strip of paper that a name is written on.
 fn spine(name: Tag) -> Line {
@@ -267,6 +268,6 @@ pub fn Plan.draw(self, edit sheet: Sheet, party: Party, frame: Int) {
       sheet.line([line.from, line.to], colors.mix(cousin.color, colors.black, 30), 3)
     }
 
-    words.write(edit sheet, cousin.name, tag.center, cousin.color)
+    tags.write(edit sheet, cousin.name, tag.center, cousin.color)
   }
 }

@@ -4,7 +4,7 @@ import ./film { Film }
 import ./finishing
 import ./flipbook { Backdrop }
 import ./layout
-import ./watching { Face, Name, distance_to, film_of, plan_of }
+import ./watching { Face, Name, distance_to, film_of, find_writing, plan_of }
 
 // The names in a frame, and everybody's face, in the order of their corners.
 data View { names: List<Name>, faces: List<Face>, is_covered: List<Bool> }
@@ -25,6 +25,19 @@ fn view_of(film: Film, scenery: [Backdrop], plan: Plan, number: Int) -> View {
 
 fn View.name(self, text: Str) -> Name {
   @names.first_where(name => name.cousin.name == text) else panic("{text} isn't written")
+}
+
+test "each cousin's name, or else what they're saying, is written in the frame" {
+  set_time_limit(120s)
+  film = each(watching.every_film())
+  plan = plan_of(film)
+  for frame in 0..rota.frames by 7 {
+    marks = finishing.frame(film, plan, frame).cels.flat_map(cel => cel.marks)
+    for cousin in film.party.cousins {
+      text = words.speech(film.party.route, cousin, frame) else cousin.name
+      expect text.lines().all(line => find_writing(marks, line, tags.letter_height) is not none)
+    }
+  }
 }
 
 test "a hidden cousin's name doesn't point at the blanket, or at whoever is in front" {

@@ -4,10 +4,10 @@ import ./crayon { Sheet }
 import ./family { Cousin }
 import ./flipbook
 import ./geometry { Point, point }
-import ./letters
 import ./party { Party }
 import ./rota { Beat, Corner }
 import ./route { Mishap, Route }
+import ./tags { Tag, head_room }
 
 table cry(mishap: Mishap) -> Str {
   :duck    => "DUCK!"
@@ -69,9 +69,6 @@ pub proof fn curtains_change_no_words_or_way(route: Route, cousin: Cousin, frame
   claim speech(bare, cousin, frame) == speech(route, cousin, frame)
 }
 
-const letter_height = 21.0
-const line_height = 30.0
-
 // The side of a speaker's head that has no other face near it, which is where their bubble goes.
 table bubble_side(speaker: Corner, is_changeover: Bool, mishap: Mishap) -> Point {
   :upper_outer | true  | _                 => point(1.0, -0.15)
@@ -80,42 +77,6 @@ table bubble_side(speaker: Corner, is_changeover: Bool, mishap: Mishap) -> Point
   :upper_outer | false | :duck or :squeeze => point(0.9, -1.0)
   :lower_inner | false | _                 => point(-1.0, 0.0)
   _            | _     | _                 => point(0.0, -1.0)
-}
-
-// The room that a name or a bubble takes. `reach` is half its width and height.
-pub data Tag { center: Point, reach: Point }
-
-// Half the width and height of some words.
-pub fn reach_of(text: Str) -> Point {
-  lines = text.lines()
-  widest =
-    lines.map(line => letters.width(line, letter_height)).max() else panic("a tag has no words")
-  point(widest, F64(lines.size) * line_height) / 2.0
-}
-
-// The radius of a tag's corners, and of the largest head with a little to spare.
-const rounding = 15.0
-pub const head_room = 36.0
-
-// How far a point is from the tag's edge.
-pub fn Tag.distance_to(self, at: Point) -> F64 {
-  ((at - @center).abs() - @reach + rounding).max(point(0.0, 0.0)).length() - rounding
-}
-
-pub fn Tag.overlaps(self, other: Tag) -> Bool {
-  overlap = @reach + other.reach - (@center - other.center).abs()
-  overlap.x > 0.0 and overlap.y > 0.0
-}
-
-// How far a tag's center has to be from either side of the page.
-pub fn Tag.margin(self) -> F64 { @reach.x + 8.0 }
-
-pub fn write(edit sheet: Sheet, text: Str, center: Point, color: Color) {
-  lines = text.lines()
-  for i, line in lines {
-    middle = center + point(0.0, (F64(i) - F64(lines.size - 1) / 2.0) * line_height)
-    letters.write(edit sheet, line, middle, letter_height, colors.mix(color, colors.black, 20))
-  }
 }
 
 // `tip` is the end of its tail.
@@ -129,7 +90,7 @@ pub fn bubbles_in(party: Party, heads: [Point], frame: Int) -> List<Bubble> {
   for i, cousin in party.cousins {
     text = speech(party.route, cousin, frame) else continue
     side = bubble_side(cousin.corner, is_changeover, mishap).normalize_or_zero()
-    reach = reach_of(text) + point(24.0, 17.0)
+    reach = tags.reach_of(text) + point(24.0, 17.0)
     var tag = Tag { center: heads[i] + side * (reach + 56.0), reach }
     tag.center.x = tag.center.x.clamp(tag.margin(), F64(flipbook.width) - tag.margin())
 
@@ -149,7 +110,7 @@ pub fn bubbles_in(party: Party, heads: [Point], frame: Int) -> List<Bubble> {
   bubbles
 }
 
-fn Bubble.draw(self, edit sheet: Sheet) {
+pub fn Bubble.draw(self, edit sheet: Sheet) {
   Tag { center, reach } = @tag
   way = (@tip - center).normalize_or_zero()
   edge = center + (way / reach).normalize_or_zero() * reach
@@ -164,7 +125,7 @@ fn Bubble.draw(self, edit sheet: Sheet) {
   ]
   sheet.cover(tail, colors.paper)
   sheet.line(tail, @color, 3)
-  write(edit sheet, @text, center, @color)
+  tags.write(edit sheet, @text, center, @color)
 }
 
 pub fn draw_bubbles(edit sheet: Sheet, party: Party, frame: Int) {
