@@ -61,6 +61,10 @@ expect distance_to_line(point(2.0, 3.0), point(0.0, 0.0), point(4.0, 0.0)) == 3.
 expect distance_to_line(point(7.0, 4.0), point(0.0, 0.0), point(4.0, 0.0)) == 5.0
 expect distance_to_line(point(3.0, 4.0), point(0.0, 0.0), point(0.0, 0.0)) == 5.0
 
+pub data Line { from: Point, to: Point }
+
+pub fn Line.distance_to(self, at: Point) -> F64 { distance_to_line(at, @from, @to) }
+
 // A place in the tower, in metres from the foot of the pillar. x runs to the right, y toward the
 // viewer and z up.
 pub type Spot = vectors.Vec3<F64>

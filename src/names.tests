@@ -3,8 +3,12 @@ import ./crayon { Mark }
 import ./film { Film }
 import ./finishing
 import ./flipbook { Backdrop }
+import ./geometry { Point }
 import ./layout
+import ./tags
+import ./tower
 import ./watching { Face, Name, distance_to, film_of, find_writing, plan_of }
+import ./words
 
 // The names in a frame, and everybody's face, in the order of their corners.
 data View { names: List<Name>, faces: List<Face>, is_covered: List<Bool> }

@@ -1,6 +1,7 @@
 // These are about names and bubbles together.
 import ./film { Film }
 import ./flipbook
+import ./nameplate
 import ./names { Plan }
 import ./party { Party }
 import ./rota
@@ -24,8 +25,8 @@ fn check_tags(party: Party, plan: Plan, frame: Int) {
   plan.draw(edit written, party, frame)
   var papers = watching.find_names(written.marks, party.cousins).map(name => name.paper)
   var tags = plan.names_in(frame).map(name => Tag {
-    center: heads[Int(name.cousin)] + name.offset,
-    reach: names.name_reach(party.cousins[Int(name.cousin)].name),
+    center: heads[Int(name.place.cousin)] + name.place.offset,
+    reach: nameplate.reach_of(party.cousins[Int(name.place.cousin)].name),
   })
 
   for bubble in bubbles_in(party, heads, frame) {
