@@ -3,12 +3,11 @@
 import random
 import ./colors { Color }
 import ./crayon { Sheet }
-import ./geometry { Point, Spot, ease, hull, point, sin, up }
-import ./hiding { Gap, gap_radius }
+import ./geometry { Point, Spot, ease, hull, sin, up }
 import ./house { pick }
 import ./rota { Corner }
 import ./sofa { Sofa, half_depth, seat_height }
-import ./tower { around, project, project_all }
+import ./tower { project, project_all }
 
 pub data Blanket { color: Color, check: Color }
 
@@ -56,18 +55,6 @@ pub fn crest(couch: Sofa, corner: Corner) -> [Spot; 2] {
       couch.at(end - corner.along * 0.26, -half_depth, sofa.back_height - 0.04),
     ]
   }
-}
-
-// The edge of the patch of stairs that a tail sweeps over, which decides the layer that it's in.
-// One end drags behind, round the curve of the stairs.
-pub fn hem(couch: Sofa, corner: Corner, frame: Int) -> List<Spot> {
-  center = couch.corner(corner)
-  behind = around(tower.bearing_of(center, couch.bearing) - 90.0, 1.0, 0.0)
-  List.filled_by(10, i => {
-    way = around(F64(i) * 36.0, 1.0, 0.0)
-    reach = 0.22 + 0.025 * sin(F64(frame * 45 + i * 140)) + 0.26 * max(way.dot(behind), 0.0).powi(4)
-    tower.floor_under(center + way * reach, couch.bearing)
-  })
 }
 
 // A fold that's caught under the corner, for when the rest of the tail hangs behind the sofa.

@@ -136,7 +136,7 @@ fn tail_parts(couch: Sofa, corner: Corner, frame: Int) -> List<Part> {
   gap = hiding.Gap(couch, corner)
   rings = List.filled_by(8, i => gap.top + tower.around(F64(i) * 45.0, 0.16, 0.0))
     + List.filled_by(8, i => gap.floor + tower.around(F64(i) * 45.0, 0.18, -0.03))
-  var parts = threads(rings + blanket.hem(couch, corner, frame))
+  var parts = threads(rings + drape.swept_patch(couch, corner, frame))
   for at in drape.crumples(couch, corner) { parts.push(Part { from: at, to: at, radius: 0.12 }) }
 
   var sheet = Sheet(0, frame), spill = Sheet(0, frame)

@@ -1,14 +1,16 @@
-// Draws the blanket's tail as cloth: folds that hang from the sofa, a loose corner that swings, and
-// a crumpled end that drags on the stairs.
+// The blanket's tail: how it's drawn, and what it goes in front of. It's cloth, with folds that
+// hang from the sofa, a loose corner that swings, and a crumpled end that drags on the stairs.
 //
 // Whatever moves here comes round a whole number of times in the loop.
 import ./blanket { Blanket }
 import ./colors
 import ./crayon { Pressure, Sheet }
+import ./flipbook { Cel }
 import ./geometry { Point, Spot, ease, heading, point, sin }
 import ./hiding { Gap, gap_radius }
 import ./rota { Corner }
-import ./sofa { Sofa }
+import ./sheets
+import ./sofa { Sofa, faces_viewer }
 import ./tower { around, pixels_per_metre, project }
 
 // The hanging part, on the paper. It comes over the sofa between `left` and `right`, and has to
@@ -277,4 +279,67 @@ pub fn draw(
   tail.draw_folds(edit sheet, cloth)
   tail.draw_flap(edit sheet, cloth)
   tail.draw_heap(edit sheet, cloth, couch, corner, false)
+}
+
+// The edge of the patch of stairs that a tail sweeps over. It isn't drawn, and only decides the
+// tail's layer. One end drags behind, round the curve of the stairs.
+pub fn swept_patch(couch: Sofa, corner: Corner, frame: Int) -> List<Spot> {
+  center = couch.corner(corner)
+  behind = around(tower.bearing_of(center, couch.bearing) - 90.0, 1.0, 0.0)
+  List.filled_by(10, i => {
+    way = around(F64(i) * 36.0, 1.0, 0.0)
+    reach = 0.22 + 0.025 * sin(F64(frame * 45 + i * 140)) + 0.26 * max(way.dot(behind), 0.0).powi(4)
+    tower.floor_under(center + way * reach, couch.bearing)
+  })
+}
+
+// The layer of the hanging part, where `floor` is under its corner.
+fn hanging_layer(couch: Sofa, corner: Corner, floor: Spot, frame: Int) -> Int {
+  // Higher treads may hide the hem, as they really would.
+  lower = swept_patch(couch, corner, frame).filter(at => at.z < floor.z)
+  layer = tower.layer_over(lower + [floor])
+
+  // Left of the pillar and behind it, the back of the corner's own tread is in front of the hem.
+  if corner.out < 0.0 and floor.x < 0.0 and floor.y < 0.0 { layer - 1 } else { layer }
+}
+
+// A tail is drawn over the sofa if either of the sides that meet at its corner can be seen. But
+// where the last corner comes out from behind the pillar, that would put it over nearer treads too.
+fn hangs_in_front(couch: Sofa, corner: Corner) -> Bool {
+  if faces_viewer(couch.along * corner.along) { return true }
+  faces_viewer(couch.out * corner.out)
+    and not (corner is :lower_inner and couch.corner(corner).x < 0.0)
+}
+
+// A corner may be in sight even though its tail hangs behind the sofa, and then it needs a fold of
+// the blanket tucked over it.
+pub fn needs_tuck(couch: Sofa, corner: Corner, spread: F64) -> Bool {
+  is_in_sight = faces_viewer(couch.out * corner.out) or not faces_viewer(couch.top)
+  spread == 1.0 and is_in_sight and not hangs_in_front(couch, corner)
+}
+
+// A tail that's been drawn. The hanging part takes its place among the cousins by `depth`, and
+// `is_in_front` of the sofa or else behind it. The spill lies on the tread below the corner's.
+pub data Tail { hanging: Cel, spill: Cel, depth: F64, is_in_front: Bool }
+
+pub fn Tail.new(
+  seed: Int,
+  cloth: Blanket,
+  couch: Sofa,
+  corner: Corner,
+  spread: F64,
+  frame: Int,
+) -> Tail {
+  var sheet = sheets.for_frame(seed, frame, :tail(corner))
+  var spill = sheets.for_frame(seed, frame, :spill(corner))
+  draw(edit sheet, edit spill, cloth, couch, corner, spread, frame)
+
+  floor = tower.floor_under(couch.corner(corner), couch.bearing)
+  tread = tower.tread_at(tower.bearing_of(floor, couch.bearing))
+  Tail {
+    hanging: Cel { layer: hanging_layer(couch, corner, floor, frame), marks: sheet.marks },
+    spill: Cel { layer: tower.tread_layer(tread - 1), marks: spill.marks },
+    depth: couch.corner(corner).y - 0.25,
+    is_in_front: hangs_in_front(couch, corner),
+  }
 }

@@ -1,7 +1,6 @@
 // Draws the sofa and everyone with it, in an order that puts nearer things in front.
 import ./blanket { Blanket }
-import ./crayon { Sheet }
-import ./drape
+import ./drape { Tail }
 import ./family { Cousin }
 import ./figure { Face }
 import ./flipbook { Cel }
@@ -12,7 +11,7 @@ import ./resting
 import ./rota { Corner }
 import ./route { Route }
 import ./sheets
-import ./sofa { Sofa, faces_viewer }
+import ./sofa { Sofa }
 import ./tower { layer_over }
 import ./upholstery { Upholstery }
 
@@ -60,44 +59,6 @@ fn in_order(take couch: Cutout, take neighbors: List<Neighbor>) -> List<Cutout> 
   behind + [couch] + in_front
 }
 
-// The tail of the blanket at a corner, and what has spilled from it behind the corner's tread.
-fn Party.tail(
-  self,
-  seed: Int,
-  couch: Sofa,
-  corner: Corner,
-  spread: F64,
-  frame: Int,
-) -> (Neighbor, Cel) {
-  var sheet = sheets.for_frame(seed, frame, :tail(corner))
-  var spill = sheets.for_frame(seed, frame, :spill(corner))
-  drape.draw(edit sheet, edit spill, @blanket, couch, corner, spread, frame)
-
-  // Higher treads may hide the hem, as they really would.
-  floor = tower.floor_under(couch.corner(corner), couch.bearing)
-  low_hem = blanket.hem(couch, corner, frame).filter(at => at.z < floor.z)
-  var layer = layer_over(low_hem + [floor])
-
-  // Left of the pillar and behind it, the back of the corner's own tread is in front of the hem.
-  if corner.out < 0.0 and floor.x < 0.0 and floor.y < 0.0 { layer -= 1 }
-  hanging = Neighbor {
-    cutout: Cutout { cel: Cel { layer, marks: sheet.marks } },
-    depth: couch.corner(corner).y - 0.25,
-    is_in_front: hangs_in_front(couch, corner),
-  }
-
-  tread = tower.tread_at(tower.bearing_of(floor, couch.bearing))
-  (hanging, Cel { layer: tower.tread_layer(tread - 1), marks: spill.marks })
-}
-
-// A tail is drawn over the sofa if either of the sides that meet at its corner can be seen. But
-// where the last corner comes out from behind the pillar, that would put it over nearer treads too.
-fn hangs_in_front(couch: Sofa, corner: Corner) -> Bool {
-  if faces_viewer(couch.along * corner.along) { return true }
-  faces_viewer(couch.out * corner.out)
-    and not (corner is :lower_inner and couch.corner(corner).x < 0.0)
-}
-
 // The sofa, with the blanket on it, and the rider if they're aboard. `spreads` is by corner.
 fn Party.sofa_cutout(self, seed: Int, frame: Int, rider: Cousin, spreads: [F64]) -> Cutout {
   var sheet = sheets.for_frame(seed, frame, :sofa), face: Face? = none
@@ -117,10 +78,8 @@ fn Party.sofa_cutout(self, seed: Int, frame: Int, rider: Cousin, spreads: [F64])
     }
   })
 
-  // A corner may be in sight even though its tail hangs behind the sofa.
   for i, corner in Corner.all {
-    is_in_sight = faces_viewer(couch.out * corner.out) or not faces_viewer(couch.top)
-    if spreads[i] == 1.0 and is_in_sight and not hangs_in_front(couch, corner) {
+    if drape.needs_tuck(couch, corner, spreads[i]) {
       @blanket.draw_tuck(edit sheet, couch, corner, frame)
     }
   }
@@ -148,8 +107,9 @@ pub fn Party.cutouts(self, seed: Int, frame: Int) -> List<Cutout> {
   var neighbors = List<Neighbor>(), spills = List<Cutout>()
   for i, cousin in @cousins {
     if spreads[i] > 0.0 {
-      (hanging, spill) = @tail(seed, couch, cousin.corner, spreads[i], frame)
-      neighbors.push(hanging)
+      Tail { hanging, spill, depth, is_in_front } =
+        Tail(seed, @blanket, couch, cousin.corner, spreads[i], frame)
+      neighbors.push(Neighbor { cutout: Cutout { cel: hanging }, depth, is_in_front })
       spills.push(Cutout { cel: spill })
     }
 
