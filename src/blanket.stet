@@ -1,10 +1,10 @@
 // Draws the blanket, which lies on the rider's lap and trails over the helper's corner. The tail
 // that hangs down there is drape's job.
 import random
+import ./chance { pick }
 import ./colors { Color }
 import ./crayon { Sheet }
 import ./geometry { Point, Spot, ease, hull, sin, up }
-import ./house { pick }
 import ./rota { Corner }
 import ./sofa { Sofa, half_depth, seat_height }
 import ./tower { project, project_all }

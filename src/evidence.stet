@@ -1,12 +1,12 @@
 // Small signs that there's somebody else.
 import random
+import ./chance { pick }
 import ./colors { Color }
 import ./crayon { Sheet }
 import ./family { Cousin }
 import ./flipbook { Cel }
 import ./gait
 import ./geometry { Point, Spot, arc, oval, point, rectangle, sin }
-import ./house { pick }
 import ./letters
 import ./party { Party }
 import ./scenery

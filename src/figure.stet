@@ -2,7 +2,7 @@
 import ./colors { Color }
 import ./crayon { Sheet }
 import ./family { Cousin }
-import ./geometry { Point, arc, heading, oval, point, up }
+import ./geometry { Point, arc, heading, oval, point }
 import ./letters
 import ./pose { Limb, Mood, Pose }
 import ./rota { Corner }
@@ -45,20 +45,20 @@ fn draw_arm(edit sheet: Sheet, cousin: Cousin, arm: Limb) {
 }
 
 // A place to draw a part of the body, in units of its size, with y running toward the feet.
-data Canvas { origin: Point, down: Point, size: F64 }
+data Placement { origin: Point, down: Point, size: F64 }
 
-fn Canvas.at(self, x: F64, y: F64) -> Point {
+fn Placement.at(self, x: F64, y: F64) -> Point {
   @origin + (@down * y - @down.perpendicular() * x) * @size
 }
 
-fn Canvas.path(self, places: [(F64, F64)]) -> List<Point> { places.map(((x, y)) => @at(x, y)) }
+fn Placement.path(self, places: [(F64, F64)]) -> List<Point> { places.map(((x, y)) => @at(x, y)) }
 
-fn Canvas.arc(self, x: F64, y: F64, wide: F64, tall: F64, from: F64, to: F64) -> List<Point> {
+fn Placement.arc(self, x: F64, y: F64, wide: F64, tall: F64, from: F64, to: F64) -> List<Point> {
   arc(point(x, y) * @size, wide * @size, tall * @size, from, to)
     .map(at => @at(at.x / @size, at.y / @size))
 }
 
-fn draw_torso(edit sheet: Sheet, cousin: Cousin, body: Canvas) {
+fn draw_torso(edit sheet: Sheet, cousin: Cousin, body: Placement) {
   half = cousin.build.girth * 1.15 * pixels_per_metre / body.size
   if cousin.outfit is :dress {
     sheet.shape(
@@ -95,7 +95,7 @@ fn draw_torso(edit sheet: Sheet, cousin: Cousin, body: Canvas) {
 }
 
 // `flop` is how far loose hair has swung.
-fn draw_hair(edit sheet: Sheet, cousin: Cousin, head: Canvas, flop: F64) {
+fn draw_hair(edit sheet: Sheet, cousin: Cousin, head: Placement, flop: F64) {
   color = cousin.hair_color
   fringe = head.arc(0.0, -0.05, 1.05, 1.05, 200.0, 340.0)
   match cousin.hair {
@@ -150,7 +150,7 @@ fn draw_hair(edit sheet: Sheet, cousin: Cousin, head: Canvas, flop: F64) {
 }
 
 // A child always draws the face, even on somebody who's looking the other way.
-fn draw_face(edit sheet: Sheet, face: Canvas, mood: Mood, has_glasses: Bool) {
+fn draw_face(edit sheet: Sheet, face: Placement, mood: Mood, has_glasses: Bool) {
   for x in [-0.55, 0.55] {
     sheet.dot(face.at(x, 0.33), colors.red, if mood is :straining { 14 } else { 10 }, 40)
   }
@@ -204,7 +204,7 @@ pub fn draw(edit sheet: Sheet, cousin: Cousin, pose: Pose, couch: Sofa, frame: I
 
   draw_arm(edit sheet, cousin, far)
   draw_legs(edit sheet, cousin, pose, couch)
-  draw_torso(edit sheet, cousin, Canvas {
+  draw_torso(edit sheet, cousin, Placement {
     origin: neck,
     down,
     size: max((hips - neck).length(), 30.0),
@@ -214,7 +214,7 @@ pub fn draw(edit sheet: Sheet, cousin: Cousin, pose: Pose, couch: Sofa, frame: I
 
   // The head stays more upright than the body.
   upright = (down + point(0.0, 0.6)).normalize_or_zero()
-  head = Canvas {
+  head = Placement {
     origin: project(pose.head(build)),
     down: upright,
     size: build.head * pixels_per_metre * 1.06,
@@ -224,7 +224,7 @@ pub fn draw(edit sheet: Sheet, cousin: Cousin, pose: Pose, couch: Sofa, frame: I
   draw_hair(edit sheet, cousin, head, geometry.sin(cousin.gait.phase(frame)) * 0.25)
   draw_face(
     edit sheet,
-    Canvas { ..head, origin: head.at(pose.facing.x * 0.22, 0.05) },
+    Placement { ..head, origin: head.at(pose.facing.x * 0.22, 0.05) },
     pose.mood,
     cousin.has_glasses,
   )

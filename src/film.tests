@@ -119,7 +119,7 @@ test "somebody standing in the gap would make no difference to a picture, at any
   (film.party.blanket.color, film.home.pillar, film.home.curtains) = (0xff00ff, 0x00ffff, 0x00ff00)
   (printer, backdrops) = (ppm.Printer(width), watching.solid_scenery(film))
   for number in 0..frames {
-    if number % 120 != 41 and not (number % 12 == 0 and film.party.route.is_at_breather(number)) {
+    if number % 120 != 41 and not (number % 12 == 0 and film.party.route.is_at_pause(number)) {
       continue
     }
 

@@ -6,7 +6,7 @@ test "on every storey the blanket comes right off for a second, unless its curta
   if route.has_curtains or route.rota.rider(shift).out < 0.0 {
     expect frames.count(frame => airing(route, frame) == 1.0) >= 10
   } else {
-    expect frames.all(frame => not route.is_at_breather(frame) or airing(route, frame) == 0.0)
+    expect frames.all(frame => not route.is_at_pause(frame) or airing(route, frame) == 0.0)
   }
 }
 

@@ -1,5 +1,6 @@
 // How a seed's house is decorated.
 import random
+import ./chance { pick }
 import ./colors { Color }
 import ./dealer { Dealer }
 
@@ -19,8 +20,6 @@ pub data House {
   windows: WindowStyle,
   weather: Weather,
 }
-
-pub fn pick<T: Copy>(edit rng: random.Rng, choices: [T]) -> T { choices[rng.below(choices.size)] }
 
 // The carpet and the curtains are never the color of the sofa, or it would be lost against them.
 pub fn choose(edit rng: random.Rng, edit dealer: Dealer, sofa_color: Color) -> House {

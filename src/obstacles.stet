@@ -1,15 +1,15 @@
 // The things on the stairs that cause the mishaps.
 import random
+import ./chance { pick }
 import ./colors
 import ./crayon { Sheet }
 import ./geometry { Point, Spot, arc, blunt, heading, oval, point, rectangle, up }
-import ./house
 import ./route { Mishap }
 import ./tower { around, pixels_per_metre, project }
 
 pub type Clutter = cactus | books | dog
 
-pub fn choose(edit rng: random.Rng) -> Clutter { house.pick(edit rng, Clutter.all) }
+pub fn choose(edit rng: random.Rng) -> Clutter { pick(edit rng, Clutter.all) }
 
 // The room that an obstacle takes up: everything within `girth` of the line between two spots.
 pub data Obstacle { mishap: Mishap, tread: Int, from: Spot, to: Spot, girth: F64 }

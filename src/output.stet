@@ -11,8 +11,8 @@ import ./soundtrack
 import ./svg
 import ./wav
 
-// What tells this film's SVGs from any other's in a web page.
-fn name(film: Film) -> Text {
+// What tells the ids in this film's SVGs from any other's in a web page.
+fn id_suffix(film: Film) -> Text {
   "{film.seed}-{if film.party.route.has_curtains { "hung" } else { "bare" }}"
 }
 
@@ -24,13 +24,13 @@ pub fn still(film: Film, number: Int) -> Text uses nothing {
   frame = finishing.frame(film, plan, number)
   backdrops.retain(backdrop => flipbook.is_in_view(backdrop.marks, frame.scroll, frame.scroll))
   captions = finishing.captions(film, flipbook.tracing_in(number))
-  svg.still("{name(film)}-{number}", backdrops, frame, captions, number)
+  svg.still("{id_suffix(film)}-{number}", backdrops, frame, captions, number)
 }
 
 pub fn animation(film: Film) -> Text uses nothing {
   backdrops = layout.all_backdrops(film)
   plan = finishing.plan_names(film, backdrops, 0, frames)
-  svg.animation(name(film), Flipbook {
+  svg.animation(id_suffix(film), Flipbook {
     frames: List.filled_by(frames, number => finishing.frame(film, plan, number)),
     backdrops,
     captions: List.filled_by(flipbook.tracings, tracing => finishing.captions(film, tracing)),

@@ -17,14 +17,14 @@ pub const start_bearing = 13.0
 
 // Once a shift, the cousins catch their breath. They happen to do it just where the helper's corner
 // is behind the pillar or a curtain, if the curtains are up.
-pub table breather_bearing(helper: Corner) -> F64 {
+pub table pause_bearing(helper: Corner) -> F64 {
   :upper_outer => 62.0
   :upper_inner => 136.0
   :lower_inner => 224.0
   :lower_outer => 304.0
 }
 
-const breather_frames = 22.0
+const pause_frames = 22.0
 
 // `mishaps` has one for each corner, for the shift in which the helper has that corner. The
 // curtains along the way change what hides the helper, but not where the sofa goes.
@@ -34,7 +34,7 @@ pub fn choose(edit rng: random.Rng, length: sofa.Length) -> Route {
   var order: [Corner; 4] = [:upper_outer, :upper_inner, :lower_inner, :lower_outer]
   rng.shuffle(edit order)
 
-  // A mishap is on the other side of the tower from its shift's breather.
+  // A mishap is on the other side of the tower from its shift's pause.
   var left: [Mishap; 2] = [:heave, :slip], right: [Mishap; 2] = [:duck, :squeeze]
   rng.shuffle(edit left)
   rng.shuffle(edit right)
@@ -68,13 +68,9 @@ fn Flight.stops(self) -> List<Stop> {
     [Stop { bearing: mishap.bearing, frames: mishap.delay }]
   }
 
-  breather = Stop { bearing: breather_bearing(@helper), frames: breather_frames }
+  pause = Stop { bearing: pause_bearing(@helper), frames: pause_frames }
   end = Stop { bearing: start_bearing + 360.0, frames: 0.0 }
-  if breather.bearing < mishap.bearing {
-    [breather] + trouble + [end]
-  } else {
-    trouble + [breather, end]
-  }
+  if pause.bearing < mishap.bearing { [pause] + trouble + [end] } else { trouble + [pause, end] }
 }
 
 // The frames that are lost in each walk by speeding up and slowing down.
@@ -124,8 +120,8 @@ pub fn Route.bearing(self, frame: Int) -> F64 {
   F64(rota.shift_of(frame)) * 360.0 + @progress(frame)
 }
 
-pub fn Route.is_at_breather(self, frame: Int) -> Bool {
-  (@progress(frame) - breather_bearing(@rota.rider(rota.shift_of(frame)))).abs() < 4.0
+pub fn Route.is_at_pause(self, frame: Int) -> Bool {
+  (@progress(frame) - pause_bearing(@rota.rider(rota.shift_of(frame)))).abs() < 4.0
 }
 
 fn Mishap.trouble(self, progress: F64) -> F64 {

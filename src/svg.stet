@@ -6,8 +6,8 @@ import ./geometry { nearest }
 import ./grain { Speck }
 
 // In a web page, all the SVGs share their classes and ids. So each ink becomes a class that's
-// spelled from the ink alone, and each id ends with `name`, which no different document may have.
-type Writer { name: Text, body: Text = "", inks: Map<Ink, Text> = Map() }
+// spelled from the ink alone, and each id ends with a suffix that no different document may have.
+type Writer { id_suffix: Text, body: Text = "", inks: Map<Ink, Text> = Map() }
 
 // A film has a quarter of a million of these, so they're short. They have no capitals, since some
 // pages ignore the case of a class.
@@ -57,7 +57,7 @@ fn style(ink: Ink) -> Text {
   "stroke:{css(ink.color)};stroke-width:{ink.width};stroke-opacity:{F64(ink.opacity) / 100.0}"
 }
 
-fn paper_grain(name: Str) -> Text {
+fn paper_grain(id_suffix: Str) -> Text {
   var paths = ""
   for sprinkling in grain.sprinklings() {
     var specks = ""
@@ -70,7 +70,7 @@ fn paper_grain(name: Str) -> Text {
   }
 
   """
-    <pattern id="grain-{name}" width="{grain.tile}" height="{grain.tile}" patternUnits="userSpaceOnUse">
+    <pattern id="grain-{id_suffix}" width="{grain.tile}" height="{grain.tile}" patternUnits="userSpaceOnUse">
     <g stroke="{css(colors.paper)}">{paths}</g></pattern>
     """
 }
@@ -78,7 +78,7 @@ fn paper_grain(name: Str) -> Text {
 fn Writer.add_captions(edit self, marks: [Mark], tracing: Int) {
   @add_marks(marks)
   shift = grain.shift(tracing)
-  @body.add("<path fill=\"url(#grain-{@name})\" transform=\"translate(-{shift} -{shift})\" ")
+  @body.add("<path fill=\"url(#grain-{@id_suffix})\" transform=\"translate(-{shift} -{shift})\" ")
   @body.add("d=\"M{shift} {shift}h{width}v{height}h-{width}z\"/>")
 }
 
@@ -90,9 +90,9 @@ fn Writer.document(self) -> Text {
     <svg xmlns="http://www.w3.org/2000/svg" viewBox="0 0 {width} {height}" fill="none" stroke-linecap="round" stroke-linejoin="round">
     <title>Who Has the Other Corner</title>
     <style>{styles}</style>
-    {paper_grain(@name)}
-    <clipPath id="page-{@name}"><rect width="{width}" height="{height}"/></clipPath>
-    <g clip-path="url(#page-{@name})">
+    {paper_grain(@id_suffix)}
+    <clipPath id="page-{@id_suffix}"><rect width="{width}" height="{height}"/></clipPath>
+    <g clip-path="url(#page-{@id_suffix})">
     <rect width="{width}" height="{height}" fill="{css(colors.paper)}"/>
     {@body}
     </g></svg>
@@ -101,13 +101,13 @@ fn Writer.document(self) -> Text {
 }
 
 pub fn still(
-  name: Str,
+  id_suffix: Str,
   backdrops: [Backdrop],
   frame: Frame,
   captions: [Mark],
   number: Int,
 ) -> Text {
-  var writer = Writer { name }
+  var writer = Writer { id_suffix }
   writer.body.add("<g transform=\"translate(0 {frame.scroll})\">")
   for cel in flipbook.flatten(backdrops, frame.cels, number) { writer.add_marks(cel.marks) }
   writer.body.add("</g>")
@@ -171,14 +171,14 @@ fn Writer.add_layer(edit self, book: Flipbook, layer: Int) {
   }
 }
 
-pub fn animation(name: Str, book: Flipbook) -> Text {
+pub fn animation(id_suffix: Str, book: Flipbook) -> Text {
   require not book.frames.is_empty()
   require book.frames.size % (tracings * flipbook.frames_per_tracing) == 0
 
   frames = book.frames.size
   scrolls = book.frames.map(frame => "0 {frame.scroll}").join(";")
   times = List.filled_by(frames, frame => key_time(frame, frames)).join(";")
-  var writer = Writer { name }
+  var writer = Writer { id_suffix }
   writer.body.add("<g transform=\"translate(0 {book.frames[0].scroll})\">")
   writer.body.add("<animateTransform attributeName=\"transform\" type=\"translate\" ")
   writer.body.add("values=\"{scrolls}\" keyTimes=\"{times}\" {repeating(frames)}/>\n")

@@ -80,10 +80,10 @@ fn is_grain(tag: Str) -> Bool {
     or ["1", "1.4", "2"].any(size => tag.starts_with("path stroke-width=\"{size}\" stroke-opacity"))
 }
 
-// Each id ends with the document's own name.
-fn without_names(document: Str) -> Text {
-  name = (document.cut_text(`id="grain`).1 else panic("there's no grain")).cut('"').0
-  document.replace("grain{name}", "grain").replace("page{name}", "page")
+// Each id ends with the document's own suffix.
+fn without_id_suffix(document: Str) -> Text {
+  suffix = (document.cut_text(`id="grain`).1 else panic("there's no grain")).cut('"').0
+  document.replace("grain{suffix}", "grain").replace("page{suffix}", "page")
 }
 
 // The marks from back to front, where they are on the page.
@@ -97,7 +97,7 @@ pub fn read_among(document: Str, page: [Str]) -> List<Mark> {
     for class, ink in read_styles(style_sheet(one)) { inks[class] = ink }
   }
 
-  plain = without_names(document)
+  plain = without_id_suffix(document)
   for piece in plain.split_text("<")[1..] {
     tag = piece.trim()
     if between(tag, `path class="`, `"/>`) is some(path) {

@@ -1,9 +1,9 @@
 // Wordless babble, like a child talking through a kazoo. Each syllable opens from a hum to a vowel,
 // and closes again.
 import random
+import ./chance { pick }
 import ./family { Build }
 import ./geometry { ease, sin }
-import ./house { pick }
 import ./wav { time_of, tone }
 
 // `pitch` is in hertz, and `pace` in syllables a second. A small throat raises every vowel by

@@ -30,7 +30,7 @@ table shout(mishap: Mishap, helper: Corner) -> Shout {
   :slip             | _            => Shout { speaker: :lower_outer, from: 127, to: 139 }
 }
 
-// In a breather the helper's end of the sofa is hidden, so the question comes from the other end.
+// In a pause the helper's end of the sofa is hidden, so the question comes from the other end.
 table asker(helper: Corner) -> Corner {
   :upper_outer or :upper_inner => :lower_inner
   :lower_outer or :lower_inner => :upper_inner
@@ -53,7 +53,7 @@ pub fn speech(route: Route, cousin: Cousin, frame: Int) -> Text? {
   if cousin.corner == speaker and from <= rota.beat_of(frame) < to { return cry(mishap) }
 
   // It takes them until the last storey to wonder.
-  if cousin.corner == asker(helper) and shift.floor_mod(4) == 3 and route.is_at_breather(frame) {
+  if cousin.corner == asker(helper) and shift.floor_mod(4) == 3 and route.is_at_pause(frame) {
     "WHO HAS THE\nOTHER CORNER?"
   } else {
     none

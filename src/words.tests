@@ -197,7 +197,7 @@ test "on every route, each thing is said once, by one cousin, and for long enoug
     question =
       heard.first_where(said => said.text == "WHO HAS THE\nOTHER CORNER?") else panic("nobody asks")
     expect question.to - question.from >= 2 * flipbook.frames_per_second
-    for frame in question.from..question.to { expect route.is_at_breather(frame) }
+    for frame in question.from..question.to { expect route.is_at_pause(frame) }
   }
 }
 
