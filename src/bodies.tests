@@ -73,6 +73,17 @@ fn candidates(
   }
 }
 
+// Checks each pose that anybody could have, in every frame of the routes.
+fn check_poses(check: fn(Sofa, Cousin, Pose)) {
+  (route, cousins) = (each(every_route()), every_cousin())
+  for frame in 0..rota.frames {
+    couch = route.sofa(frame)
+    for corner in Corner.all {
+      candidates(route, cousins, corner, frame, (cousin, body) => check(couch, cousin, body))
+    }
+  }
+}
+
 // Checks every frame of the routes, with the parts of all who could be at each corner.
 fn check_frames(check: fn(Route, Int, [List<Part>])) {
   (route, cousins) = (each(every_route()), every_cousin())
@@ -259,28 +270,13 @@ fn is_in_sofa(couch: Sofa, at: Spot) -> Bool {
 
 test "no elbow, knee, hand or foot is in the sofa or the stairs" {
   set_time_limit(120s)
-  (route, cousins) = (each(every_route()), every_cousin())
-  for frame in 0..rota.frames {
-    couch = route.sofa(frame)
-    for corner in Corner.all {
-      candidates(route, cousins, corner, frame, (cousin, body) => {
-        [a, b, c, d] = limbs_of(cousin, body, couch)
-        for at in [
-          a.joint,
-          b.joint,
-          c.joint,
-          d.joint,
-          a.end,
-          b.end,
-          body.feet[0].at,
-          body.feet[1].at,
-        ] {
-          expect not is_in_sofa(couch, at)
-          expect at.z >= tower.floor_under(at, couch.bearing).z
-        }
-      })
+  check_poses((couch, cousin, body) => {
+    [a, b, c, d] = limbs_of(cousin, body, couch)
+    for at in [a.joint, b.joint, c.joint, d.joint, a.end, b.end, body.feet[0].at, body.feet[1].at] {
+      expect not is_in_sofa(couch, at)
+      expect at.z >= tower.floor_under(at, couch.bearing).z
     }
-  }
+  })
 }
 
 test "no carrier stands where the helper does" {
@@ -321,15 +317,9 @@ fn distance_from_sofa(couch: Sofa, at: Spot) -> F64 {
 
 test "no part of anybody's head is in the sofa" {
   set_time_limit(120s)
-  (route, cousins) = (each(every_route()), every_cousin())
-  for frame in 0..rota.frames {
-    couch = route.sofa(frame)
-    for corner in Corner.all {
-      candidates(route, cousins, corner, frame, (cousin, body) => {
-        expect distance_from_sofa(couch, body.head(cousin.build)) >= cousin.build.head
-      })
-    }
-  }
+  check_poses((couch, cousin, body) => {
+    expect distance_from_sofa(couch, body.head(cousin.build)) >= cousin.build.head
+  })
 }
 
 fn is_in_stairs(couch: Sofa, at: Spot) -> Bool { at.z < tower.floor_under(at, couch.bearing).z }
@@ -355,18 +345,12 @@ fn check_above_stairs(couch: Sofa, from: Spot, to: Spot) {
 
 test "no leg goes through a step, anywhere from the hip to the toe" {
   set_time_limit(120s)
-  (route, cousins) = (each(every_route()), every_cousin())
-  for frame in 0..rota.frames {
-    couch = route.sofa(frame)
-    for corner in Corner.all {
-      candidates(route, cousins, corner, frame, (cousin, body) => {
-        for i in 0..2 {
-          leg = body.leg(cousin, couch, i)
-          check_above_stairs(couch, leg.root, leg.joint)
-          check_above_stairs(couch, leg.joint, leg.end)
-          check_above_stairs(couch, leg.end, body.toe(i))
-        }
-      })
+  check_poses((couch, cousin, body) => {
+    for i in 0..2 {
+      leg = body.leg(cousin, couch, i)
+      check_above_stairs(couch, leg.root, leg.joint)
+      check_above_stairs(couch, leg.joint, leg.end)
+      check_above_stairs(couch, leg.end, body.toe(i))
     }
-  }
+  })
 }

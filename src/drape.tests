@@ -2,7 +2,7 @@ import ./crayon { Mark }
 import ./film { Film }
 import ./pose
 import ./rota
-import ./watching { every_film }
+import ./watching { every_film, is_shoe }
 
 // The tail at the helper's corner, with whatever has spilled from it last. The hand is the same in
 // every frame.
@@ -84,8 +84,6 @@ fn feet_on_blanket(marks: [Mark], body: pose.Pose) -> Int {
     top < shoe and (marks[top].ink.fill is some(fill) and is_magenta(fill))
   })
 }
-
-fn is_shoe(mark: Mark) -> Bool { mark.ink.color == colors.black and mark.ink.width == 14 }
 
 fn is_magenta(fill: colors.Color) -> Bool {
   [45, 55, 80].any(share => fill == colors.mix(colors.paper, 0xff00ff, share))

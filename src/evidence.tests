@@ -3,9 +3,8 @@ import ./film { Film }
 import ./finishing
 import ./layout
 import ./rota
-import ./samples
 import ./scene { Scene }
-import ./watching { every_film, find_writing, is_in_sight, middle }
+import ./watching { every_film, find_writing, helpers_corner, helpers_floor, is_in_sight, middle }
 
 test "the name that's scribbled out isn't one of the cousins'" (seed: Int) {
   made = Film(seed)
@@ -13,12 +12,11 @@ test "the name that's scribbled out isn't one of the cousins'" (seed: Int) {
 }
 
 test "the extra dents are in the carpet, and the newest is under the helper's corner" {
-  route = each(samples.every_route())
-  party = Party { ..Film(1).party, route }
+  film = each(every_film())
+  route = film.party.route
   for frame in 0..rota.frames by frames_per_print {
-    prints = footprints(party, frame)
-    corner = route.sofa(frame).corner(route.rota.resting(frame))
-    expect (prints[0] - corner).xy().length() < 0.12
+    prints = footprints(film.party, frame)
+    expect (prints[0] - helpers_corner(film, frame)).xy().length() < 0.12
     for at in prints {
       expect at.z == tower.floor_under(at, route.bearing(frame) - 60.0).z
       expect scenery.carpet_from < tower.radius_of(at) < scenery.carpet_to
@@ -32,10 +30,6 @@ test "the cat's pupils follow what it's watching" {
   Film(1).evidence.draw_cat(edit sheet, point(0.0, 0.0), point(side * 900.0, -66.0), 0)
   white = sheet.marks.find_where(mark => mark.ink.color == colors.paper) else panic("it has eyes")
   expect (sheet.marks[white + 1].points[0].x - sheet.marks[white].points[0].x) * side > 2.0
-}
-
-fn helpers_corner(film: Film, frame: Int) -> Spot {
-  film.party.route.sofa(frame).corner(film.party.route.rota.resting(frame))
 }
 
 fn is_ink(mark: Mark, color: Color, width: Int, opacity: colors.Percent) -> Bool {
@@ -109,7 +103,7 @@ test "a dent is drawn under the helper's corner, and the older ones come into si
   var sightings = 0
   for frame in 0..rota.frames by frames_per_print {
     marks = watching.picture(film, scenery, frame)
-    under = project(tower.floor_under(helpers_corner(film, frame), film.party.route.bearing(frame)))
+    under = project(helpers_floor(film, frame))
     expect marks.any(
       mark => mark.ink.color == colors.black
         and mark.ink.opacity == 68

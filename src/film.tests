@@ -8,11 +8,10 @@ import ./layout
 import ./output
 import ./ppm
 import ./rota { frames }
+import ./samples { FrameNumber }
 import ./scene { Scene }
 import ./viewer
-import ./watching { is_filled_with }
-
-type FrameNumber = Int where 0 <= it < frames
+import ./watching { helpers_corner, helpers_floor, is_filled_with }
 
 // Most tests look at marks. This is what makes those count for the picture that's written.
 test "a still shows the frame's marks in order, with solid fills" (seed: Int, number: FrameNumber) {
@@ -72,38 +71,43 @@ test "the tower at the top of the loop is the tower at the bottom" {
   for i, (ink, at) in first { expect next[i].0 == ink and (next[i].1 - at).length() < 1e-6 }
 }
 
+// A screen is one of the three things that may hide the helper. With colors that nothing else has,
+// they can be picked out.
+fn with_screens_recolored(take film: Film) -> Film {
+  (film.party.blanket.color, film.home.pillar, film.home.curtains) = (0xff00ff, 0x00ffff, 0x00ff00)
+  film
+}
+
+fn is_blanket(mark: Mark) -> Bool { is_filled_with(mark, 0xff00ff, :hard) }
+fn is_pillar(mark: Mark) -> Bool { is_filled_with(mark, 0x00ffff, :easy) }
+fn is_curtain(mark: Mark) -> Bool { is_filled_with(mark, 0x00ff00, :hard) }
+
+// The screens in a frame of a recolored film. The pillar only counts while the helper is behind it.
+fn screens_in(film: Film, scenery: [flipbook.Backdrop], number: Int) -> List<Mark> {
+  is_at_back = helpers_corner(film, number).y < 0.0
+  flipbook.flatten(scenery, Scene(film, number).cels, number).flat_map(
+    cel => cel.marks.filter(
+      mark => is_blanket(mark) or is_curtain(mark) or (is_pillar(mark) and is_at_back)
+    )
+  )
+}
+
 // This looks at the marks of the finished frames, and doesn't ask the hiding module where the gap
 // is.
 test "the helper's corner and the space under it are drawn over, in every frame" {
   set_time_limit(120s)
-  var film = each(watching.every_film())
-
-  // With colors that nothing else has, the three things that may hide the helper can be picked out.
-  (film.party.blanket.color, film.home.pillar, film.home.curtains) = (0xff00ff, 0x00ffff, 0x00ff00)
+  film = with_screens_recolored(each(watching.every_film()))
   var backdrops = layout.all_backdrops(film)
   for edit backdrop in backdrops {
-    backdrop.marks.retain(
-      mark => is_filled_with(mark, 0x00ffff, :easy) or is_filled_with(mark, 0x00ff00, :hard)
-    )
+    backdrop.marks.retain(mark => is_pillar(mark) or is_curtain(mark))
   }
 
   for number in 0..frames {
-    couch = film.party.route.sofa(number)
-    corner = couch.corner(film.party.route.rota.resting(number))
-    var screens = List<Mark>()
-    for cel in flipbook.flatten(backdrops, Scene(film, number).cels, number) {
-      screens.append(
-        cel.marks.filter(
-          mark => is_filled_with(mark, 0xff00ff, :hard)
-            or is_filled_with(mark, 0x00ff00, :hard)
-            or (is_filled_with(mark, 0x00ffff, :easy) and corner.y < 0.0)
-        )
-      )
-    }
-
+    (corner, bearing) = (helpers_corner(film, number), film.party.route.bearing(number))
+    screens = screens_in(film, backdrops, number)
     for way in 0..12 {
       top = corner + tower.around(F64(way) * 30.0, 0.12, 0.12)
-      floor = tower.floor_under(top, couch.bearing)
+      floor = tower.floor_under(top, bearing)
       for step in 0..=6 {
         expect crayon.hides(screens, tower.project(floor.mix(top, F64(step) / 6.0)))
       }
@@ -115,28 +119,22 @@ test "the helper's corner and the space under it are drawn over, in every frame"
 test "somebody standing in the gap would make no difference to a picture, at any width" {
   set_time_limit(120s)
   (seed, width) = each((7, 180), (11, 400), (0, 602), (26, 900), (3, 1800))
-  var film = Film(seed, has_curtains: each(true, false))
-  (film.party.blanket.color, film.home.pillar, film.home.curtains) = (0xff00ff, 0x00ffff, 0x00ff00)
+  film = with_screens_recolored(Film(seed, has_curtains: each(true, false)))
   (printer, backdrops) = (ppm.Printer(width), watching.solid_scenery(film))
   for number in 0..frames {
     if number % 120 != 41 and not (number % 12 == 0 and film.party.route.is_at_pause(number)) {
       continue
     }
 
-    couch = film.party.route.sofa(number)
-    corner = couch.corner(film.party.route.rota.resting(number))
-    screens = watching.picture(film, backdrops, number).filter(
-      mark => is_filled_with(mark, 0xff00ff, :hard)
-        or is_filled_with(mark, 0x00ff00, :hard)
-        or (is_filled_with(mark, 0x00ffff, :easy) and corner.y < 0.0)
-    )
+    (corner, bearing) = (helpers_corner(film, number), film.party.route.bearing(number))
+    screens = screens_in(film, backdrops, number)
 
     // Each side of the column goes down to its own tread.
     helper = List.filled_by(72, way => {
       top = corner + tower.around(F64(way) * 5.0, 0.12, 0.12)
       Mark {
         ink: crayon.Ink { color: 0, width: 2, opacity: 100 },
-        points: tower.project_all([top, tower.floor_under(top, couch.bearing)]),
+        points: tower.project_all([top, tower.floor_under(top, bearing)]),
       }
     })
 
@@ -189,8 +187,7 @@ test "the stairs behind the helper never show through what's hiding it" {
   }
 
   for number in 0..frames {
-    couch = film.party.route.sofa(number)
-    corner = couch.corner(film.party.route.rota.resting(number))
+    (corner, floor) = (helpers_corner(film, number), helpers_floor(film, number))
     x = tower.project(corner).x
     var marks = watching.picture(film, backdrops, number)
     marks.retain(
@@ -199,7 +196,7 @@ test "the stairs behind the helper never show through what's hiding it" {
         and mark.points.any(at => at.x > x)
     )
     for step in 0..=6 {
-      at = tower.floor_under(corner, couch.bearing).mix(corner, F64(step) / 6.0)
+      at = floor.mix(corner, F64(step) / 6.0)
       top = marks.last_where(mark => geometry.encloses(mark.points, tower.project(at)))
         else panic("nothing is drawn over the gap")
       if top.ink.fill == stairs { expect is_behind_stairs(at) }
@@ -217,9 +214,7 @@ test "the sofa's own corner never shows through what's hiding it" {
     colors.mix(0x0000ff, colors.black, 14),
     colors.mix(0x0000ff, colors.paper, 30),
   ]
-  var backdrops = layout.all_backdrops(film)
-  for edit backdrop in backdrops { backdrop.marks.retain(mark => mark.ink.fill is not none) }
-
+  backdrops = watching.solid_scenery(film)
   for number in 0..frames {
     (couch, corner) = (film.party.route.sofa(number), film.party.route.rota.resting(number))
     sides = [couch.along * corner.along, couch.out * corner.out, -couch.top]
@@ -324,7 +319,7 @@ test "without curtains, what moves is only drawn differently while a curtain hid
   hung.party.route.has_curtains = true
   for number in 0..frames {
     route = hung.party.route
-    x = tower.project(route.sofa(number).corner(route.rota.resting(number))).x
+    x = tower.project(helpers_corner(hung, number)).x
     is_behind_curtain = hiding.curtain(route, rota.shift_of(number)) is some(panel)
       and panel.top_left.x < x < panel.bottom_right.x
     if not is_behind_curtain { expect Scene(bare, number) == Scene(hung, number) }

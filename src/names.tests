@@ -5,9 +5,12 @@ import ./finishing
 import ./flipbook { Backdrop }
 import ./geometry { Point }
 import ./layout
+import ./samples { FrameNumber }
 import ./tags
 import ./tower
-import ./watching { Face, Name, distance_to, film_of, find_writing, plan_of }
+import ./watching {
+  Face, Name, distance_to, film_of, find_writing, helpers_corner, helpers_floor, plan_of,
+}
 import ./words
 
 // The names in a frame, and everybody's face, in the order of their corners.
@@ -25,6 +28,10 @@ fn view_of(film: Film, scenery: [Backdrop], plan: Plan, number: Int) -> View {
     faces,
     is_covered: faces.map(face => face.is_covered(marks)),
   }
+}
+
+fn view_of_still(film: Film, number: Int) -> View {
+  view_of(film, watching.scenery_in(film, number), plan_of(film, number), number)
 }
 
 fn View.name(self, text: Str) -> Name {
@@ -52,7 +59,7 @@ test "a hidden cousin's name doesn't point at the blanket, or at whoever is in f
     (7, 140, false, "PIP"),
   )
   film = film_of(seed, has_curtains)
-  view = view_of(film, watching.scenery_in(film, number), plan_of(film, number), number)
+  view = view_of_still(film, number)
   name = view.name(text)
   expect view.is_covered[Int(name.cousin.corner)]
   expect name.pointer is none
@@ -84,7 +91,7 @@ test "a name doesn't point at the cousin above its own, or across their face" {
   (seed, number, has_curtains, text) =
     each((117, 138, true, "NELL"), (117, 138, true, "TOM"), (7, 140, false, "TOM"))
   film = film_of(seed, has_curtains)
-  view = view_of(film, watching.scenery_in(film, number), plan_of(film, number), number)
+  view = view_of_still(film, number)
   name = view.name(text)
   own = Int(name.cousin.corner)
   pointer = name.pointer else panic("it has no pointer")
@@ -93,9 +100,8 @@ test "a name doesn't point at the cousin above its own, or across their face" {
 }
 
 fn check_pointers(film: Film, view: View, number: Int) {
-  couch = film.party.route.sofa(number)
-  corner = couch.corner(film.party.route.rota.resting(number))
-  (top, floor) = (tower.project(corner), tower.project(tower.floor_under(corner, couch.bearing)))
+  top = tower.project(helpers_corner(film, number))
+  floor = tower.project(helpers_floor(film, number))
   for name in view.names {
     own = Int(name.cousin.corner)
     if view.is_covered[own] {
@@ -142,11 +148,9 @@ test "no name points at the wrong place, all through a film" {
   expect F64(pointers) > 0.9 * F64(in_sight)
 }
 
-type FrameNumber = Int where 0 <= it < rota.frames
-
 test "no name points at the wrong place, in any seed" (seed: Int, number: FrameNumber) {
   film = film_of(seed, has_curtains: each(true, false))
-  view = view_of(film, watching.scenery_in(film, number), plan_of(film, number), number)
+  view = view_of_still(film, number)
   check_pointers(film, view, number)
   expect view.lost_faces().all(face => view.is_in_a_crowd(face))
 }
@@ -194,7 +198,7 @@ test "a face that's behind the sketched stairs is pointed at" {
 test "in a crowd that leaves no room, a name has no pointer" {
   (seed, number, has_curtains) = each((18, 109, true), (605, 228, true), (716, 584, false))
   film = film_of(seed, has_curtains)
-  view = view_of(film, watching.scenery_in(film, number), plan_of(film, number), number)
+  view = view_of_still(film, number)
   check_pointers(film, view, number)
   expect view.lost_faces().all(face => view.is_in_a_crowd(face))
 }

@@ -7,6 +7,8 @@ import ./rota { Corner, Rota }
 import ./route { Flight, Mishap, Route }
 import ./sofa { Sofa }
 
+pub type FrameNumber = Int where 0 <= it < rota.frames
+
 // All 288 routes that a seed can choose.
 pub fn possible_routes() -> List<Route> {
   arrangements: List<[Mishap; 4]> = [

@@ -7,13 +7,11 @@ import ./layout
 import ./output
 import ./rota
 import ./scene { Scene }
-import ./watching { every_film, is_filled_with, middle }
+import ./watching { every_film, is_filled_with, is_shoe, middle }
 
 const wood: Color = 0x00ff80
 
 fn is_tread_top(mark: Mark) -> Bool { is_filled_with(mark, wood, :easy) }
-
-fn is_shoe(mark: Mark) -> Bool { mark.ink.color == colors.black and mark.ink.width == 14 }
 
 test "each tread is drawn where it is in the tower, on every storey that the cousins pass" {
   var film = each(every_film()[..4])

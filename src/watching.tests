@@ -5,7 +5,7 @@ import ./family { Cousin }
 import ./film { Film }
 import ./finishing
 import ./flipbook { Backdrop }
-import ./geometry { Point, point }
+import ./geometry { Point, Spot, point }
 import ./layout
 import ./letters
 import ./names
@@ -34,10 +34,21 @@ pub fn every_film() -> List<Film> {
   films
 }
 
+// These two don't ask the hiding module where the gap is, since they're for checking it.
+pub fn helpers_corner(made: Film, number: Int) -> Spot {
+  made.party.route.sofa(number).corner(made.party.route.rota.resting(number))
+}
+
+pub fn helpers_floor(made: Film, number: Int) -> Spot {
+  tower.floor_under(helpers_corner(made, number), made.party.route.bearing(number))
+}
+
 // Whether this is the color that a crayon leaves under a solid shape.
 pub fn is_filled_with(mark: Mark, color: Color, pressure: crayon.Pressure) -> Bool {
   mark.ink.fill == colors.mix(colors.paper, color, pressure.smudge)
 }
+
+pub fn is_shoe(mark: Mark) -> Bool { mark.ink.color == colors.black and mark.ink.width == 14 }
 
 // A film's scenery, with only the marks that can hide something.
 pub fn solid_scenery(made: Film) -> List<Backdrop> {

@@ -8,7 +8,10 @@ import ./scenery { draw_curtain }
 import ./sofa { Length }
 import ./tags { letter_height }
 import ./tower { project }
-import ./watching { every_film, film_of, find_bubbles, find_face, find_writing, plan_of }
+import ./watching {
+  every_film, film_of, find_bubbles, find_face, find_writing, helpers_corner, helpers_floor,
+  plan_of,
+}
 
 test "each cousin says thanks aloud, and each mishap gets a shout" (seed: Int) {
   party = Film(seed).party
@@ -62,9 +65,7 @@ test "a bubble that's squeezed against the edge of the page keeps off its speake
 // Checks that whoever has a bubble in a finished frame can be seen, and that its tail can't be
 // taken for anybody else's, the helper's least of all.
 fn check_speakers(film: Film, scenery: [flipbook.Backdrop], plan: Plan, frame: Int) {
-  couch = film.party.route.sofa(frame)
-  corner = couch.corner(film.party.route.rota.resting(frame))
-  floor = tower.floor_under(corner, couch.bearing)
+  (corner, floor) = (helpers_corner(film, frame), helpers_floor(film, frame))
   for bubble in find_bubbles(film, frame) {
     cels = flipbook.flatten(scenery, finishing.frame(film, plan, frame).cels, frame)
     marks = cels.flat_map(cel => cel.marks)
@@ -87,10 +88,14 @@ fn check_speakers(film: Film, scenery: [flipbook.Backdrop], plan: Plan, frame: I
   }
 }
 
+fn check_speakers_in_still(film: Film, frame: Int) {
+  check_speakers(film, watching.scenery_in(film, frame), plan_of(film, frame), frame)
+}
+
 test "no words come from behind the blanket or the pillar" {
   (seed, frame) = each((0, 122), (0, 815), (26, 750))
   film = film_of(seed)
-  check_speakers(film, watching.scenery_in(film, frame), plan_of(film, frame), frame)
+  check_speakers_in_still(film, frame)
 }
 
 test "every bubble plainly comes from a cousin who's in sight, all through a film" {
@@ -108,7 +113,7 @@ test "every bubble plainly comes from a cousin who's in sight, in any seed" (see
       frame => film.party.cousins.any(cousin => speech(film.party.route, cousin, frame) is not none)
     )
   frame = spoken[Int(nth) % spoken.size]
-  check_speakers(film, watching.scenery_in(film, frame), plan_of(film, frame), frame)
+  check_speakers_in_still(film, frame)
 }
 
 fn drawing_of(party: Party, cousin: Cousin, frame: Int) -> List<crayon.Mark> {
@@ -205,7 +210,7 @@ test "a cousin who bows behind their neighbor is seen giving thanks" {
   (seed, frame, name) = each((7, 921, "PIP"), (13, 681, "KOFI"))
   film = film_of(seed)
   expect find_bubbles(film, frame).map(bubble => bubble.speaker.name) == [name]
-  check_speakers(film, watching.scenery_in(film, frame), plan_of(film, frame), frame)
+  check_speakers_in_still(film, frame)
 }
 
 test "the upper outer cousin's thanks don't point at the cousin above them" {
@@ -222,5 +227,5 @@ test "Tess still says thank you with the curtains down" {
   film = film_of(7, has_curtains: false)
   expect find_bubbles(film, 203).map(bubble => bubble.speaker.name) == ["TESS"]
   expect find_writing(watching.picture(film, [], 203), "THANK YOU", letter_height) is not none
-  check_speakers(film, watching.scenery_in(film, 203), plan_of(film, 203), 203)
+  check_speakers_in_still(film, 203)
 }
