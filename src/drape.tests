@@ -93,7 +93,7 @@ test "Tess stands on the carpet in front of the tail, and not inside it" {
   var film = Film(7)
   film.party.blanket.color = 0xff00ff
   tess = film.party.cousins.first_where(one => one.name == "TESS") else panic("she's in seed 7")
-  marks = watching.picture(film, watching.scenery_in(film, 921), 921)
+  marks = watching.marks_without_names(film, watching.scenery_in(film, 921), 921)
   body = film.party.pose(tess, 921)
   expect body.feet.all(foot => foot.is_planted) and feet_on_blanket(marks, body) == 0
 }
@@ -106,7 +106,7 @@ test "nobody stands on the blanket in a changeover, or ever has both feet on it"
   scenery = watching.solid_scenery(film)
   var touches = 0
   for frame in 0..rota.frames {
-    var marks = watching.picture(film, scenery, frame)
+    var marks = watching.marks_without_names(film, scenery, frame)
     marks.retain(mark => mark.ink.fill is not none or is_shoe(mark))
     for cousin in film.party.cousins {
       feet = feet_on_blanket(marks, film.party.pose(cousin, frame))

@@ -4,7 +4,9 @@ import ./finishing
 import ./layout
 import ./rota
 import ./scene { Scene }
-import ./watching { every_film, find_writing, helpers_corner, helpers_floor, is_in_sight, middle }
+import ./watching {
+  every_film, find_writing, has_no_fill_over_middle, helpers_corner, helpers_floor, middle,
+}
 
 test "the name that's scribbled out isn't one of the cousins'" (seed: Int) {
   made = Film(seed)
@@ -102,7 +104,7 @@ test "a dent is drawn under the helper's corner, and the older ones come into si
   scenery = watching.solid_scenery(film)
   var sightings = 0
   for frame in 0..rota.frames by frames_per_print {
-    marks = watching.picture(film, scenery, frame)
+    marks = watching.marks_without_names(film, scenery, frame)
     under = project(helpers_floor(film, frame))
     expect marks.any(
       mark => mark.ink.color == colors.black
@@ -111,7 +113,7 @@ test "a dent is drawn under the helper's corner, and the older ones come into si
     )
 
     faded = marks.find_where(mark => mark.ink.color == colors.black and mark.ink.opacity == 38)
-    if faded is some(index) and is_in_sight(marks, index) { sightings += 1 }
+    if faded is some(index) and has_no_fill_over_middle(marks, index) { sightings += 1 }
   }
 
   expect sightings >= 20

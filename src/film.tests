@@ -189,7 +189,7 @@ test "the stairs behind the helper never show through what's hiding it" {
   for number in 0..frames {
     (corner, floor) = (helpers_corner(film, number), helpers_floor(film, number))
     x = tower.project(corner).x
-    var marks = watching.picture(film, backdrops, number)
+    var marks = watching.marks_without_names(film, backdrops, number)
     marks.retain(
       mark => mark.ink.fill is not none
         and mark.points.any(at => at.x < x)
@@ -338,6 +338,6 @@ test "cousins who were behind a curtain are in sight once it's down" {
   has_curtains = each(true, false)
   film = watching.film_of(seed, has_curtains)
   cousin = film.party.cousins.first_where(one => one.name == name) else panic("there's no {name}")
-  marks = watching.picture(film, watching.scenery_in(film, number), number)
-  expect watching.find_face(marks, cousin).is_in_sight(marks) == not has_curtains
+  marks = watching.marks_without_names(film, watching.scenery_in(film, number), number)
+  expect watching.find_face(marks, cousin).shows_eyes_and_mouth(marks) == not has_curtains
 }

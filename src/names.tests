@@ -21,12 +21,12 @@ fn view_of(film: Film, scenery: [Backdrop], plan: Plan, number: Int) -> View {
   words = cels.filter(cel => cel.layer == tower.words_layer).flat_map(cel => cel.marks)
 
   // A face that a pointer runs across is still in sight.
-  marks = watching.picture(film, scenery, number)
+  marks = watching.marks_without_names(film, scenery, number)
   faces = film.party.cousins.map(cousin => watching.find_face(marks, cousin))
   View {
     names: watching.find_names(words, film.party.cousins),
     faces,
-    is_covered: faces.map(face => face.is_covered(marks)),
+    is_covered: faces.map(face => face.has_middle_covered(marks)),
   }
 }
 
@@ -181,7 +181,7 @@ test "a face that's behind the sketched stairs is pointed at" {
   (scenery, plan) = (layout.all_backdrops(film), plan_of(film, 0))
   var behind_sketch = List<Name>()
   for number in 0..rota.swap_beat {
-    marks = watching.picture(film, scenery, number)
+    marks = watching.marks_without_names(film, scenery, number)
     view = view_of(film, scenery, plan, number)
     for name in view.names {
       face = view.faces[Int(name.cousin.corner)]

@@ -53,7 +53,7 @@ test "whatever causes a mishap is drawn in the very place where the sofa clears 
 
 test "in frame 45 of seed 3, the low beam is drawn over the party" {
   (film, frame) = (Film(3), 45)
-  marks = watching.picture(film, watching.scenery_in(film, frame), frame)
+  marks = watching.marks_without_names(film, watching.scenery_in(film, frame), frame)
   beam = Obstacle(:duck, 0)
   over_sofa = project(beam.from.mix(beam.to, 0.4))
   top = marks.last_where(mark => crayon.hides([mark], over_sofa)) else panic("nothing is there")

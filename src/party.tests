@@ -2,7 +2,9 @@ import ./crayon { Mark }
 import ./film { Film }
 import ./gait { Gait }
 import ./tower { project }
-import ./watching { every_film, is_cheek, is_filled_with, is_in_sight, middle, picture }
+import ./watching {
+  every_film, has_no_fill_over_middle, is_cheek, is_filled_with, marks_without_names, middle,
+}
 
 fn is_face_of(cousin: Cousin, mark: Mark) -> Bool { is_filled_with(mark, cousin.skin, :fine) }
 
@@ -15,7 +17,7 @@ test "every frame has the sofa and four people, with hands on every corner but t
   film.party.upholstery.color = 0x0000ff
   party = film.party
   for frame in 0..rota.frames {
-    (marks, couch) = (picture(film, [], frame), party.route.sofa(frame))
+    (marks, couch) = (marks_without_names(film, [], frame), party.route.sofa(frame))
     cloth = marks.filter(mark => is_filled_with(mark, 0x0000ff, :hard))
     expect crayon.hides(cloth, project(couch.at(0.0, 0.0, 0.1)))
     expect marks.count(mark => is_cheek(mark)) == 8
@@ -43,11 +45,11 @@ test "each cousin's face is in sight for much of their carrying, their ride and 
   scenery = watching.solid_scenery(film)
   var sightings = Map<(Corner, rota.Duty), List<Bool>>()
   for frame in 0..rota.frames by 3 {
-    marks = picture(film, scenery, frame)
+    marks = marks_without_names(film, scenery, frame)
     for cousin in film.party.cousins {
       face = marks.find_where(mark => is_face_of(cousin, mark)) else panic("a cousin has no face")
       duty = film.party.route.rota.duty(cousin.corner, frame)
-      sightings.get_or_insert((cousin.corner, duty), []).push(is_in_sight(marks, face))
+      sightings.get_or_insert((cousin.corner, duty), []).push(has_no_fill_over_middle(marks, face))
     }
   }
 

@@ -8,7 +8,9 @@ import ./watching { every_film, middle }
 
 // Where some marks are, in a finished frame.
 fn places_of(film: Film, frame: Int, is_wanted: fn(Mark) -> Bool) -> List<Point> {
-  watching.picture(film, [], frame).filter(mark => is_wanted(mark)).map(mark => middle(mark))
+  watching.marks_without_names(film, [], frame)
+    .filter(mark => is_wanted(mark))
+    .map(mark => middle(mark))
 }
 
 // The carpet is drawn pressed down under each foot that's on a tread. An old three-toed dent has

@@ -80,8 +80,8 @@ pub fn plan_of(made: Film, number: Int? = none) -> names.Plan {
   finishing.plan_names(made, layout.all_backdrops(made), from, to)
 }
 
-// The marks of a frame over some scenery, from back to front, but for the names.
-pub fn picture(made: Film, scenery: [Backdrop], number: Int) -> List<Mark> {
+// The marks of a frame's scene over some scenery, from back to front.
+pub fn marks_without_names(made: Film, scenery: [Backdrop], number: Int) -> List<Mark> {
   var marks = List<Mark>()
   for cel in take flipbook.flatten(scenery, Scene(made, number).cels, number) {
     marks.append(cel.marks)
@@ -97,8 +97,8 @@ pub fn middle(mark: Mark) -> Point {
   least.mix(most, 0.5)
 }
 
-// Whether nothing solid is drawn over the middle of a mark.
-pub fn is_in_sight(marks: [Mark], index: Int) -> Bool {
+// The loosest test of being seen, for counting glimpses of a face or a dent. Lines don't count.
+pub fn has_no_fill_over_middle(marks: [Mark], index: Int) -> Bool {
   not crayon.hides(marks[index + 1..], middle(marks[index]))
 }
 
@@ -148,11 +148,13 @@ pub fn Face.is_under(self, mark: Mark) -> Bool {
     and @features.any(at => distance_to(mark, at) <= 0.0)
 }
 
-pub fn Face.is_in_sight(self, marks: [Mark]) -> Bool {
+// What a speaker's face has to do.
+pub fn Face.shows_eyes_and_mouth(self, marks: [Mark]) -> Bool {
   not marks[@end..].any(mark => @is_under(mark))
 }
 
-pub fn Face.is_covered(self, marks: [Mark]) -> Bool {
+// Whether a fill or a line is over the middle of a face, and so its name mustn't have a pointer.
+pub fn Face.has_middle_covered(self, marks: [Mark]) -> Bool {
   marks[@end..].any(mark => is_opaque(mark) and is_over(mark, @center))
 }
 

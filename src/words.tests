@@ -33,7 +33,7 @@ test "each cousin is seen to thank the gap, in a bubble that points at them" {
     cousin = film.party.cousins[Int(film.party.route.rota.rider(shift))]
     for beat in rota.thanks_beat..rota.swap_beat {
       frame = shift * rota.shift_frames + beat
-      marks = watching.picture(film, scenery, frame)
+      marks = watching.marks_without_names(film, scenery, frame)
       scroll = F64(film.scroll(frame))
       for line in cousin.thanks.lines() {
         said = find_writing(marks, line, letter_height) else panic("{line} isn't in frame {frame}")
@@ -70,7 +70,7 @@ fn check_speakers(film: Film, scenery: [flipbook.Backdrop], plan: Plan, frame: I
     cels = flipbook.flatten(scenery, finishing.frame(film, plan, frame).cels, frame)
     marks = cels.flat_map(cel => cel.marks)
     face = find_face(marks, bubble.speaker)
-    expect face.is_in_sight(marks)
+    expect face.shows_eyes_and_mouth(marks)
 
     distance = (bubble.tip - face.center).length()
     expect distance < 40.0
@@ -217,7 +217,7 @@ test "the upper outer cousin's thanks don't point at the cousin above them" {
   (film, frame) = (film_of(435), 688)
   [bubble] = find_bubbles(film, frame) else panic("there's one bubble")
   expect bubble.speaker.corner is :upper_outer
-  marks = watching.picture(film, [], frame)
+  marks = watching.marks_without_names(film, [], frame)
   above = find_face(marks, film.party.cousins[Int(Corner.upper_inner)])
   expect (bubble.tip - find_face(marks, bubble.speaker).center).length()
     < (bubble.tip - above.center).length()
@@ -226,6 +226,7 @@ test "the upper outer cousin's thanks don't point at the cousin above them" {
 test "Tess still says thank you with the curtains down" {
   film = film_of(7, has_curtains: false)
   expect find_bubbles(film, 203).map(bubble => bubble.speaker.name) == ["TESS"]
-  expect find_writing(watching.picture(film, [], 203), "THANK YOU", letter_height) is not none
+  expect find_writing(watching.marks_without_names(film, [], 203), "THANK YOU", letter_height)
+    is not none
   check_speakers_in_still(film, 203)
 }
