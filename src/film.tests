@@ -53,7 +53,7 @@ fn reaches_page(mark: Mark) -> Bool {
 
 // The scenery that's on the page in a frame, as it lies on the page.
 fn visible_scenery(film: Film, number: Int) -> List<(crayon.Ink, Point)> {
-  scroll = film.scroll(number)
+  scroll = Scene(film, number).scroll
   var seen = List<(crayon.Ink, Point)>()
   for cel in flipbook.flatten(layout.backdrops(film, scroll, scroll), [], number) {
     for mark in cel.marks {
@@ -138,7 +138,7 @@ test "somebody standing in the gap would make no difference to a picture, at any
       }
     })
 
-    scroll = film.scroll(number)
+    scroll = Scene(film, number).scroll
     pictures = [screens, helper + screens].map(
       marks => printer.picture([], Frame { scroll, cels: [Cel { layer: 0, marks }] }, [], number)
     )

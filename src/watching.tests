@@ -70,7 +70,7 @@ pub fn opaque_scenery(made: Film) -> List<Backdrop> {
 
 // All the scenery that's on the page in a frame.
 pub fn scenery_in(made: Film, number: Int) -> List<Backdrop> {
-  scroll = made.scroll(number)
+  scroll = Scene(made, number).scroll
   layout.backdrops(made, scroll, scroll)
 }
 

@@ -4,6 +4,7 @@ import ./finishing
 import ./hiding
 import ./names { Plan }
 import ./samples
+import ./scene { Scene }
 import ./scenery { draw_curtain }
 import ./sofa { Length }
 import ./tags { letter_height }
@@ -34,7 +35,7 @@ test "each cousin is seen to thank the gap, in a bubble that points at them" {
     for beat in rota.thanks_beat..rota.swap_beat {
       frame = shift * rota.shift_frames + beat
       marks = watching.marks_without_names(film, scenery, frame)
-      scroll = F64(film.scroll(frame))
+      scroll = F64(Scene(film, frame).scroll)
       for line in cousin.thanks.lines() {
         said = find_writing(marks, line, letter_height) else panic("{line} isn't in frame {frame}")
         expect not crayon.hides(marks[said.end..], said.center)
