@@ -3,9 +3,9 @@
 import base64
 import os
 import re
-import shutil
 import subprocess
-import sys
+
+import chromium
 
 # The page paints the SVG on a canvas, and writes out the canvas's bytes.
 PAGE = """<body><img src="data:image/svg+xml;base64,%s" width=%d height=%d onload="
@@ -16,30 +16,16 @@ PAGE = """<body><img src="data:image/svg+xml;base64,%s" width=%d height=%d onloa
 ">"""
 
 
-def skip(reason):
-    with open(os.environ["SKIP_FILE"], "w") as file:
-        file.write(reason)
-    sys.exit(0)
-
-
 def draw(*options):
     return subprocess.check_output([os.environ["PROGRAM"], *map(str, options)])
 
 
 def in_browser(svg, width, height):
-    with open("page.html", "w") as page:
-        page.write(PAGE % (base64.b64encode(svg).decode(), width, height))
-    flags = ["--headless", "--no-sandbox", "--disable-gpu", "--user-data-dir=profile", "--dump-dom"]
-    run = subprocess.run(["chromium", *flags, "page.html"], capture_output=True, timeout=120)
-    if run.returncode != 0:
-        skip("Chromium won't start")
-    pixels = bytearray(base64.b64decode(re.search(rb"pixels:([\w+/=]+)<", run.stdout)[1]))
+    dom = chromium.load(PAGE % (base64.b64encode(svg).decode(), width, height), "--dump-dom")
+    pixels = bytearray(base64.b64decode(re.search(rb"pixels:([\w+/=]+)<", dom)[1]))
     del pixels[3::4]
     return pixels
 
-
-if not shutil.which("chromium"):
-    skip("there's no Chromium")
 
 # There's a frame on each tracing. Below 900, Chromium draws the grain's specks too heavily.
 for seed, frame, width, height in [(7, 203, 900, 1160), (11, 283, 900, 1160), (0, 122, 1800, 2320)]:

@@ -2,9 +2,9 @@
 """Pastes stills and films into one web page, and sees that each looks as it does alone."""
 import os
 import re
-import shutil
 import subprocess
-import sys
+
+import chromium
 
 # The page has no doctype, so a browser ignores the case of its classes. Films stop in frame 203.
 PAGE = """<body style="margin:0">%s<script>
@@ -14,24 +14,13 @@ IN_VIEW = "position:absolute;left:0;top:0;width:900px"
 BESIDE = "position:absolute;left:-900px;top:0;width:900px"
 
 
-def skip(reason):
-    with open(os.environ["SKIP_FILE"], "w") as file:
-        file.write(reason)
-    sys.exit(0)
-
-
 def draw(options):
     return subprocess.check_output([os.environ["PROGRAM"], *options.split()], text=True)
 
 
 def screenshot(*placed):
-    with open("page.html", "w") as page:
-        page.write(PAGE % "".join(f'<div style="{style}">{svg}</div>' for svg, style in placed))
-    flags = ["--headless", "--no-sandbox", "--disable-gpu", "--user-data-dir=profile"]
-    shot = ["--window-size=900,1300", "--hide-scrollbars", "--screenshot=page.png"]
-    run = subprocess.run(["chromium", *flags, *shot, "page.html"], capture_output=True, timeout=120)
-    if run.returncode != 0:
-        skip("Chromium won't start")
+    html = PAGE % "".join(f'<div style="{style}">{svg}</div>' for svg, style in placed)
+    chromium.load(html, "--window-size=900,1300", "--hide-scrollbars", "--screenshot=page.png")
     with open("page.png", "rb") as picture:
         return picture.read()
 
@@ -51,9 +40,6 @@ for options, svg in documents.items():
     assert set(re.findall(r"url\(#(.*?)\)", svg)) == set(ids)
     for name in ids:
         assert owners.setdefault(name, options) == options, f"two documents have the id {name}"
-
-if not shutil.which("chromium"):
-    skip("there's no Chromium")
 
 first, second, film = documents[stills[0]], documents[stills[1]], documents["--seed 11"]
 for own, other in [(first, second), (second, first), (film, first)]:
