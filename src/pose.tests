@@ -46,7 +46,8 @@ test "a carrier always has a foot on a tread, which doesn't slide, and no foot g
   })
 }
 
-test "a carrier's head and body clear the tower, the sofa and the obstacles" {
+// Unlike bodies.tests, this counts the marbles, and the space over the seat.
+test "a carrier's head and hips clear the tower, the sofa and the obstacles" {
   check_carriers((route, cousin, frame, pose) => {
     (couch, shift, build) = (route.sofa(frame), rota.shift_of(frame), cousin.build)
     for (at, radius) in [(pose.head(build), build.head), (pose.hips, build.girth)] {
@@ -56,10 +57,11 @@ test "a carrier's head and body clear the tower, the sofa and the obstacles" {
       for storey in shift - 1..=shift + 1 {
         expect Obstacle(route.mishap(storey), storey).clearance(at) > radius
       }
-
-      // A cheek may be squashed against the upholstery.
-      expect distance_from(couch, at) > radius / 2.0
     }
+
+    // Hips may press into the upholstery. A head may not, nor lean in between the sofa's arms.
+    expect distance_from(couch, pose.hips) > build.girth / 2.0
+    expect distance_from(couch, pose.head(build)) >= build.head
 
     // A bottom may brush the step behind by 7 cm.
     tread = tower.tread_at(tower.bearing_of(pose.hips, couch.bearing))
