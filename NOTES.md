@@ -33,8 +33,8 @@
 11. `--no-curtains` takes away the curtains, with their rails and rings, and nothing else from the
     scenery. It makes the same film: the same house, family and sofa, the same way up, the same words
     at the same times, and byte for byte the same sound. Only two things may differ. Names may be in
-    other places. And in a pause that had a curtain, the blanket stays over the corner and the rider
-    carries on with their pastime, even where that hides a face that isn't speaking.
+    other places. And wherever a curtain hid the gap, the blanket stays over it and the rider carries
+    on with their pastime, even through a pause, and even if that hides a face that isn't speaking.
 12. Every cousin has a name or a bubble in every frame, even while they're hidden, and no name points
     at another cousin or at the helper's place.
     - A face is covered by anything that's drawn within 4 pixels of its middle, even an arm or a
